@@ -1,0 +1,13 @@
+# Notes
+
+## Open questions
+- **How much room is "too little"?** SPEC.md doesn't say. Live recording keeps room for the longest attempt with its lead-in and its closing pause, for the latest attempt, and for one replay. Favorites may have all the rest.
+- **What if an attempt outlasts its room?** A fixed pool can't keep all of it, and a short pause mustn't split it. It stays one attempt, its end is kept, and it's reported as too long.
+- **Should favorites outlast the program?** SPEC.md speaks of them as frames in the pool, so they're kept in memory only.
+
+## Rules that must always hold
+1. If I pause for less than the hold time, it's still one attempt. If I pause for that long, the attempt is over.
+2. What I'm watching, and what I've saved, is never recorded over.
+3. A replay shows every frame of my attempt, in the order that I signed it, at any speed.
+4. The camera always has room for my next attempt and its lead-in. A save that would take that room is refused, and changes nothing.
+5. A frame is never copied, and its handle never shows me some other frame.
