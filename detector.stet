@@ -1,0 +1,72 @@
+// Finds where attempts start and stop, from whether each frame moved. Frames are numbered from 0.
+
+must only panic explicitly
+
+// The frames from `start` up to, but not including, `end`.
+pub data Span { start: Int, end: Int } where 0 <= start < end
+
+pub fn Span.size(self) -> Int { @end - @start }
+
+pub type Detector {
+  // How many still frames in a row end an attempt.
+  pub readonly hold: Size,
+  pub readonly seen: Int = 0,
+
+  // The attempt that's under way, from its first moving frame to its latest.
+  pub readonly attempt: Span? = none,
+
+  // Whether each frame so far moved.
+  pub readonly moved: ProofOnly<List<Bool>> = proof_only([]),
+} where hold >= 1 and seen >= 0
+  claim @moved.size == @seen
+  claim if @attempt is some(span) {
+    span.end <= @seen < span.end + @hold
+      and @moved[span.start]
+      and is_still(@moved, span.start - @hold, span.start)
+      and @moved[span.end - 1]
+      and is_still(@moved, span.end, @seen)
+  } else {
+    is_still(@moved, @seen - @hold, @seen)
+  }
+
+pub fn Detector.new(hold: Size) -> Detector {
+  require hold >= 1
+
+  claim result.hold == hold and result.seen == 0 and result.attempt is none
+
+  Detector { hold }
+}
+
+// Takes the next frame, and returns the attempt that it finishes, if there is one.
+pub fn Detector.observe(edit self, is_moving: Bool) -> Span? {
+  claim @moved == old @moved + [is_moving] and @hold == old @hold
+
+  // An attempt ends exactly when the pause after a movement reaches the hold.
+  claim (result is not none)
+    == (@seen > @hold and @moved[@seen - @hold - 1] and is_still(@moved, @seen - @hold, @seen))
+
+  // It ends with that movement, and no movement came within the hold before its start.
+  claim if result is some(span) {
+    span.end == @seen - @hold
+      and span.start < @seen
+      and @moved[span.start]
+      and is_still(@moved, span.start - @hold, span.start)
+  }
+
+  number = @seen
+  @seen += 1
+  @moved = proof_only(@moved + [is_moving])
+  if is_moving {
+    @attempt = Span { start: @attempt?.start else number, end: @seen }
+    return none
+  }
+
+  span = try @attempt
+  if @seen - span.end < @hold { return none }
+  @attempt.take()
+}
+
+// Whether nothing moved from `start` up to `end`. Nothing moved before the first frame.
+pub spec fn is_still(moved: [Bool], start: Int, end: Int) -> Bool {
+  every i in max(start, 0)..min(end, moved.size) { not moved[i] }
+}
