@@ -1,0 +1,102 @@
+// What a caller chooses, and what that comes to in frames.
+
+must only panic explicitly
+
+pub data Settings {
+  // A frame has one byte of brightness for each pixel, row by row.
+  width: Int,
+  height: Int,
+
+  // The camera's rate. The mirror tells the time by counting frames.
+  frames_per_second: Int = 30,
+
+  // The size of the pool. What live recording doesn't need is for favorites.
+  pool_frames: Int = 1800,
+
+  // A pause this long ends an attempt.
+  hold: Duration = 800ms,
+
+  // How much is replayed from before the first movement.
+  lead_in: Duration = 500ms,
+
+  // There's always room for an attempt this long, from its first movement to its last.
+  longest_attempt: Duration = 8s,
+
+  // A frame moves if at least `min_movement` of its pixels changed by more than `noise`.
+  noise: u8 = 16,
+  min_movement: Int = 24,
+}
+
+pub type BadSettings = out_of_range(Text) | pool_too_small(i128) | pool_too_large
+
+BadSettings is Shown {
+  fn text(self) -> Text {
+    match self {
+      :out_of_range(name) => "the setting {name} is out of range"
+      :pool_too_small(needed) => "live recording needs pool_frames to be at least {needed}"
+      :pool_too_large => "the pool has more bytes than can be addressed"
+    }
+  }
+}
+
+// Settings that have been checked. Each length of time is a count of frames.
+pub data Plan {
+  frame_size: Size,
+  pool_frames: Size,
+  hold: Size,
+  lead_in: Size,
+  longest_attempt: Size,
+  noise: u8,
+  min_movement: Size,
+}
+  where hold >= 1
+    and longest_attempt >= 1
+    and 3 * (lead_in + longest_attempt) + hold + 1 <= pool_frames
+
+pub fn Settings.plan(self) -> Plan fails BadSettings {
+  // The hold is rounded up, so a pause of that many frames is never shorter than the one chosen.
+  claim if succeeds {
+    (result.hold - 1) * 1_000_000 < @hold.micros() * @frames_per_second <= result.hold * 1_000_000
+  }
+
+  if @width < 1 { fail :out_of_range("width") }
+  if @height < 1 { fail :out_of_range("height") }
+  if @frames_per_second < 1 { fail :out_of_range("frames_per_second") }
+  if @hold <= 0s { fail :out_of_range("hold") }
+  if @lead_in < 0s { fail :out_of_range("lead_in") }
+  if @longest_attempt <= 0s { fail :out_of_range("longest_attempt") }
+  frame_size = Size.of(i128(@width) * @height) else fail :pool_too_large
+
+  // With these, either every frame would move or none could.
+  if @noise == 255 { fail :out_of_range("noise") }
+  if not 1 <= @min_movement <= frame_size { fail :out_of_range("min_movement") }
+
+  hold = frames_in(@hold, @frames_per_second)
+  lead_in = frames_in(@lead_in, @frames_per_second)
+  longest_attempt = frames_in(@longest_attempt, @frames_per_second)
+  needed = live_frames(lead_in + longest_attempt, hold)
+  if @pool_frames < needed { fail :pool_too_small(needed) }
+  if Size.of(i128(frame_size) * @pool_frames) is none { fail :pool_too_large }
+
+  Plan {
+    frame_size,
+    pool_frames: @pool_frames,
+    hold: Size(hold),
+    lead_in: Size(lead_in),
+    longest_attempt: Size(longest_attempt),
+    noise: @noise,
+    min_movement: @min_movement,
+  }
+}
+
+// The most frames that an attempt can have, with its lead-in.
+pub fn Plan.clip_size(self) -> Size { @lead_in + @longest_attempt }
+
+// Live recording needs room for three clips: the one that's being signed, the latest one, and an
+// earlier one that's still being replayed. It also needs the pause that ends the first of those,
+// and the slot that the camera is writing to.
+inline fn live_frames(clip_size: i128, hold: i128) -> i128 { 3 * clip_size + hold + 1 }
+
+inline fn frames_in(time: Duration, frames_per_second: Int) -> i128 {
+  (i128(time.micros()) * frames_per_second + 999_999).floor_div(1_000_000)
+}

@@ -1,0 +1,38 @@
+const usual = Settings { width: 160, height: 120 }
+
+test "times become frames, and are rounded up" {
+  plan = usual.plan()
+  expect (plan.hold, plan.lead_in, plan.longest_attempt) == (24, 15, 240)
+  expect Settings { ..usual, hold: 801ms }.plan().hold == 25
+  expect Settings { ..usual, hold: 1us }.plan().hold == 1
+  expect Settings { ..usual, lead_in: 0s }.plan().lead_in == 0
+}
+
+test "a pool that's too small for live recording is refused, with the size that would do" {
+  expect Settings { ..usual, pool_frames: each(-1, 0, 789) }.plan() fails :pool_too_small(790)
+  expect Settings { ..usual, pool_frames: 790 }.plan().pool_frames == 790
+}
+
+test "a setting that's out of range is named" {
+  expect Settings { ..usual, width: 0 }.plan() fails :out_of_range("width")
+  expect Settings { ..usual, height: -1 }.plan() fails :out_of_range("height")
+  expect Settings { ..usual, frames_per_second: 0 }.plan() fails :out_of_range("frames_per_second")
+  expect Settings { ..usual, hold: 0s }.plan() fails :out_of_range("hold")
+  expect Settings { ..usual, lead_in: -1us }.plan() fails :out_of_range("lead_in")
+  expect Settings { ..usual, longest_attempt: 0s }.plan() fails :out_of_range("longest_attempt")
+  expect Settings { ..usual, noise: 255 }.plan() fails :out_of_range("noise")
+  expect Settings { ..usual, min_movement: each(0, 19_201) }.plan() fails :out_of_range(
+    "min_movement"
+  )
+}
+
+test "huge settings are refused, and don't overflow" {
+  most = Int.max_value()
+  expect Settings { ..usual, width: most, height: most }.plan() fails :pool_too_large
+  expect Settings { ..usual, pool_frames: most }.plan() fails :pool_too_large
+  expect Settings {
+    ..usual,
+    frames_per_second: most,
+    hold: Duration.from_ms(most),
+  }.plan() fails :pool_too_small(_)
+}
