@@ -40,7 +40,7 @@ BadSettings is Shown {
 }
 
 // Settings that have been checked. Each length of time is a count of frames.
-pub data Plan {
+internal data Plan {
   frame_size: Size,
   pool_frames: Size,
   hold: Size,
@@ -53,7 +53,7 @@ pub data Plan {
     and longest_attempt >= 1
     and 3 * (lead_in + longest_attempt) + hold + 1 <= pool_frames
 
-pub fn Settings.plan(self) -> Plan fails BadSettings {
+internal fn Settings.plan(self) -> Plan fails BadSettings {
   // The hold is rounded up, so a pause of that many frames is never shorter than the one chosen.
   claim if succeeds {
     (result.hold - 1) * 1_000_000 < @hold.micros() * @frames_per_second <= result.hold * 1_000_000
@@ -90,7 +90,7 @@ pub fn Settings.plan(self) -> Plan fails BadSettings {
 }
 
 // The most frames that an attempt can have, with its lead-in.
-pub fn Plan.clip_size(self) -> Size { @lead_in + @longest_attempt }
+internal fn Plan.clip_size(self) -> Size { @lead_in + @longest_attempt }
 
 // Live recording needs room for three clips: the one that's being signed, the latest one, and an
 // earlier one that's still being replayed. It also needs the pause that ends the first of those,

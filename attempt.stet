@@ -1,0 +1,37 @@
+// The handles that callers are given. They're a few numbers each, and never hold pixels.
+
+must only panic explicitly
+
+import ./detector { Span }
+import ./settings { Plan }
+
+// Refers to one frame. A mirror numbers its frames from 0, and never uses a number twice.
+pub data Frame { number: Int }
+
+// Refers to the frames of one attempt: its lead-in, and then all from its first movement to its
+// last.
+pub type Attempt {
+  internal span: Span,
+
+  // How many of its frames come before the first movement.
+  pub readonly lead_in: Size,
+} where lead_in < span.end - span.start
+
+pub Attempt is Equal
+
+// How many frames it has, including the lead-in.
+pub fn Attempt.size(self) -> Int { @span.size() }
+
+// Returns one of its frames, counting from 0, or none if it has no such frame.
+pub fn Attempt.frame(self, index: Int) -> Frame? {
+  if 0 <= index < @size() { Frame { number: @span.start + index } } else { none }
+}
+
+// Adds the lead-in to a stretch of movement. It doesn't reach back past `earliest`, and if the
+// whole is too long for a clip, it's the beginning that's left out.
+internal fn Attempt.around(movement: Span, earliest: Int, plan: Plan) -> Attempt {
+  require 0 <= earliest <= movement.start
+
+  start = max(earliest, max(movement.start - plan.lead_in, movement.end - plan.clip_size()))
+  Attempt { span: Span { start, end: movement.end }, lead_in: max(movement.start - start, 0) }
+}
