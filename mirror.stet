@@ -9,12 +9,15 @@ import ./attempt as handles
 import ./detector { Detector, Span }
 import ./movement { changed_pixels }
 import ./pool { Pool }
+import ./replay as playback { Replay }
 import ./settings as setup
 
 pub type Attempt = handles.Attempt
 pub type BadSettings = setup.BadSettings
 pub type Frame = handles.Frame
 pub type Settings = setup.Settings
+pub type Speed = playback.Speed
+pub type View = playback.View
 
 // What the newest frame showed.
 pub type Event =
@@ -24,6 +27,19 @@ pub type Event =
   | finished(Attempt)
   // It finished, but outlasted `longest_attempt`, so its beginning may be missing.
   | too_long(Attempt)
+
+// A call that's refused changes nothing.
+pub type Refusal =
+  // Only the latest attempt and the one that's being replayed are kept.
+  | not_kept
+
+Refusal is Shown {
+  fn text(self) -> Text {
+    match self {
+      :not_kept => "that attempt is no longer kept"
+    }
+  }
+}
 
 // Owns every frame. Use a handle only with the mirror that it came from.
 pub unique type Mirror {
@@ -36,6 +52,7 @@ pub unique type Mirror {
 
   // The attempt that finished last. It's kept until the next one finishes.
   pub readonly latest: Attempt? = none,
+  playing: Replay? = none,
 }
 
 // Allocates the whole pool.
@@ -70,6 +87,48 @@ pub fn Mirror.live(self) -> Frame? {
 // pool.
 pub fn Mirror.pixels(self, frame: Frame) -> [u8]? { @pool.pixels(frame.number) }
 
+// Whether an attempt's frames are safe from the camera.
+pub fn Mirror.is_kept(self, attempt: Attempt) -> Bool {
+  @latest == attempt or @replaying() == attempt
+}
+
+// Starts to replay an attempt from its beginning, in place of any other replay. Its frames are kept
+// until the replay is stopped or replaced, even once it's over, so it can still be watched again.
+pub fn Mirror.replay(edit self, attempt: Attempt, speed: Speed = 100) fails Refusal {
+  claim never allocates
+
+  if not @is_kept(attempt) { fail :not_kept }
+  @set_replay(Replay.new(attempt, speed))
+}
+
+pub fn Mirror.replaying(self) -> Attempt? { @playing?.attempt }
+
+// Returns what the replay shows next, or none if it's over or there isn't one. Call it once for
+// each frame that the camera takes. To pause, don't call it.
+pub fn Mirror.next_view(edit self) -> View? {
+  claim never allocates
+
+  edit replay = try @playing
+  replay.next()
+}
+
+// Changes the speed of the replay, if there is one, from where it has got to.
+pub fn Mirror.set_speed(edit self, speed: Speed) {
+  if edit @playing is some(replay) { replay.speed = speed }
+}
+
+pub fn Mirror.stop_replay(edit self) { @set_replay(none) }
+
+fn Mirror.set_replay(edit self, replay: Replay?) {
+  previous = @replaying()
+  @playing = replay
+  @release_unless_kept(previous)
+}
+
+fn Mirror.release_unless_kept(edit self, candidate: Attempt?) {
+  if candidate is some(attempt) and not @is_kept(attempt) { @pool.release(attempt.span) }
+}
+
 fn Mirror.newest_movement(self) -> Int {
   if @pool.recorded < 2 { return 0 }
   before = @pool.pixels(@pool.recorded - 2) else panic("the ring has the last two frames")
@@ -80,6 +139,7 @@ fn Mirror.newest_movement(self) -> Int {
 fn Mirror.finish_attempt(edit self, movement: Span) -> Event {
   attempt = Attempt.around(movement, @latest?.span.end else 0, @plan)
   @pool.keep(attempt.span)
-  if replace(edit @latest, attempt) is some(previous) { @pool.release(previous.span) }
+  previous = replace(edit @latest, attempt)
+  @release_unless_kept(previous)
   if movement.size() > @plan.longest_attempt { :too_long(attempt) } else { :finished(attempt) }
 }
