@@ -30,13 +30,19 @@ pub type Event =
 
 // A call that's refused changes nothing.
 pub type Refusal =
-  // Only the latest attempt and the one that's being replayed are kept.
+  // Only the latest attempt, the one that's being replayed and the favorites are kept.
   | not_kept
+  | not_a_favorite
+  // Saving would leave live recording short by this many frames.
+  | no_room(Int)
 
 Refusal is Shown {
   fn text(self) -> Text {
     match self {
       :not_kept => "that attempt is no longer kept"
+      :not_a_favorite => "that attempt isn't a favorite"
+      :no_room(frames) =>
+        "saving would leave live recording {frames.with_noun("frame", "frames")} short"
     }
   }
 }
@@ -53,6 +59,9 @@ pub unique type Mirror {
   // The attempt that finished last. It's kept until the next one finishes.
   pub readonly latest: Attempt? = none,
   playing: Replay? = none,
+
+  // In the order that they were saved.
+  pub readonly favorites: List<Attempt> = [],
 }
 
 // Allocates the whole pool.
@@ -89,7 +98,7 @@ pub fn Mirror.pixels(self, frame: Frame) -> [u8]? { @pool.pixels(frame.number) }
 
 // Whether an attempt's frames are safe from the camera.
 pub fn Mirror.is_kept(self, attempt: Attempt) -> Bool {
-  @latest == attempt or @replaying() == attempt
+  @latest == attempt or @replaying() == attempt or @favorites.has(attempt)
 }
 
 // Starts to replay an attempt from its beginning, in place of any other replay. Its frames are kept
@@ -118,6 +127,30 @@ pub fn Mirror.set_speed(edit self, speed: Speed) {
 }
 
 pub fn Mirror.stop_replay(edit self) { @set_replay(none) }
+
+// Keeps an attempt until it's forgotten. Saving it a second time does nothing.
+pub fn Mirror.save(edit self, attempt: Attempt) fails Refusal {
+  if not @is_kept(attempt) { fail :not_kept }
+  if @favorites.has(attempt) { return }
+  room = @room_to_save()
+  if attempt.size() > room { fail :no_room(attempt.size() - room) }
+  @favorites.push(attempt)
+}
+
+// How many more frames can be saved.
+pub fn Mirror.room_to_save(self) -> Int {
+  @plan.room_for_favorites() - @favorites.sum(favorite => favorite.size())
+}
+
+// Gives a favorite's room back. If it's the latest attempt, or is being replayed, it's still kept
+// as that.
+pub fn Mirror.forget(edit self, favorite: Attempt) fails Refusal {
+  claim never allocates
+
+  at = @favorites.find(favorite) else fail :not_a_favorite
+  _ = @favorites.remove(at)
+  @release_unless_kept(favorite)
+}
 
 fn Mirror.set_replay(edit self, replay: Replay?) {
   previous = @replaying()

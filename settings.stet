@@ -92,6 +92,10 @@ internal fn Settings.plan(self) -> Plan fails BadSettings {
 // The most frames that an attempt can have, with its lead-in.
 internal fn Plan.clip_size(self) -> Size { @lead_in + @longest_attempt }
 
+internal fn Plan.room_for_favorites(self) -> Size {
+  Size(@pool_frames - live_frames(@clip_size(), @hold))
+}
+
 // Live recording needs room for three clips: the one that's being signed, the latest one, and an
 // earlier one that's still being replayed. It also needs the pause that ends the first of those,
 // and the slot that the camera is writing to.
