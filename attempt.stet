@@ -27,6 +27,15 @@ pub fn Attempt.frame(self, index: Int) -> Frame? {
   if 0 <= index < @size() { Frame { number: @span.start + index } } else { none }
 }
 
+// Whether it has no frames left, this many frames after its first movement.
+internal fn Attempt.ends_by(self, offset: Int) -> Bool { offset >= @size() - @lead_in }
+
+// The frame that's this many frames after its first movement. Before its beginning it waits on its
+// first frame, and after its end it rests on its last.
+internal fn Attempt.nearest_frame(self, offset: Int) -> Frame {
+  Frame { number: @span.start + @lead_in + offset.clamp(-@lead_in, @size() - @lead_in - 1) }
+}
+
 // Adds the lead-in to a stretch of movement. It doesn't reach back past `earliest`, and if the
 // whole is too long for a clip, it's the beginning that's left out.
 internal fn Attempt.around(movement: Span, earliest: Int, plan: Plan) -> Attempt {

@@ -33,6 +33,8 @@ pub type Refusal =
   // Only the latest attempt, the one that's being replayed and the favorites are kept.
   | not_kept
   | not_a_favorite
+  // A favorite can't be forgotten while a replay has it beside an attempt.
+  | beside_replay
   // Saving would leave live recording short by this many frames.
   | no_room(Int)
 
@@ -41,6 +43,7 @@ Refusal is Shown {
     match self {
       :not_kept => "that attempt is no longer kept"
       :not_a_favorite => "that attempt isn't a favorite"
+      :beside_replay => "that favorite is beside the attempt that's being replayed"
       :no_room(frames) =>
         "saving would leave live recording {frames.with_noun("frame", "frames")} short"
     }
@@ -103,11 +106,14 @@ pub fn Mirror.is_kept(self, attempt: Attempt) -> Bool {
 
 // Starts to replay an attempt from its beginning, in place of any other replay. Its frames are kept
 // until the replay is stopped or replaced, even once it's over, so it can still be watched again.
-pub fn Mirror.replay(edit self, attempt: Attempt, speed: Speed = 100) fails Refusal {
+// A favorite can play beside it, with their first movements lined up.
+pub fn Mirror.replay(edit self, attempt: Attempt, speed: Speed = 100, beside: Attempt? = none)
+    fails Refusal {
   claim never allocates
 
   if not @is_kept(attempt) { fail :not_kept }
-  @set_replay(Replay.new(attempt, speed))
+  if beside is some(favorite) and not @favorites.has(favorite) { fail :not_a_favorite }
+  @set_replay(Replay.new(attempt, beside, speed))
 }
 
 pub fn Mirror.replaying(self) -> Attempt? { @playing?.attempt }
@@ -148,6 +154,7 @@ pub fn Mirror.forget(edit self, favorite: Attempt) fails Refusal {
   claim never allocates
 
   at = @favorites.find(favorite) else fail :not_a_favorite
+  if @playing is some(replay) and replay.beside == favorite { fail :beside_replay }
   _ = @favorites.remove(at)
   @release_unless_kept(favorite)
 }
