@@ -1,0 +1,214 @@
+// Compares a mirror with a model that never forgets a frame, and so has no pool to get wrong.
+
+import mirror { Attempt, Event, Mirror, Refusal, Settings, Speed }
+import random
+import ./studio { contents, film_frame, shown, small }
+
+type Few = Int where 0 <= it <= 9
+type Short = Int where 1 <= it <= 4
+
+// A pick counts back from the newest attempt, or along the favorites.
+type Step =
+  | sign(Few, Few)
+  | watch(Few)
+  | replay(Few, Speed)
+  | compare(Few, Speed, Few)
+  | stop
+  | save(Few)
+  | forget(Few)
+
+type Take { handle: Attempt, frames: List<Int>, first_movement: Int }
+
+type Model {
+  settings: Settings,
+  moved: List<Bool> = [],
+  takes: List<Take> = [],
+
+  // These are positions in `takes`.
+  favorites: List<Int> = [],
+  replayed: Int? = none,
+  beside: Int? = none,
+
+  // The frames that the rest of the replay should show.
+  views: Deque<(Int, Int?)> = Deque(),
+}
+
+fn Model.film(edit self, edit practice: Mirror, is_moving: Bool) {
+  event = film_frame(edit practice, is_moving)
+  @moved.push(is_moving and not @moved.is_empty())
+
+  earliest = if @takes.last() is some(previous) {
+    previous.frames[0] + previous.frames.size
+  } else {
+    0
+  }
+
+  movements = numbers(earliest, @moved.size).filter(i => @moved[i])
+  if movements.is_empty() {
+    expect event == :waiting
+    return
+  }
+
+  (first, end) = (movements[0], movements[movements.size - 1] + 1)
+  if 1s * (@moved.size - end) < @settings.hold {
+    expect event == :signing
+    return
+  }
+
+  handle = practice.latest else panic("an attempt should have finished")
+  (lead_in, longest) = (@settings.lead_in.seconds(), @settings.longest_attempt.seconds())
+  expect event
+    == if end - first > longest { Event.too_long(handle) } else { Event.finished(handle) }
+  frames = numbers(max(first - lead_in, earliest), end)
+  kept = frames.last_items(lead_in + longest)
+  @takes.push(Take { handle, frames: kept, first_movement: max(first, kept[0]) })
+}
+
+fn Model.is_kept(self, at: Int) -> Bool {
+  at == @takes.size - 1 or @replayed == at or @favorites.has(at)
+}
+
+fn Model.replay(edit self, edit practice: Mirror, at: Int, speed: Speed, beside: Int?) {
+  refusal =
+    refusal_of(() => practice.replay(@takes[at].handle, speed, beside.map(i => @takes[i].handle)))
+  expect refusal == if @is_kept(at) { none } else { some(Refusal.not_kept) }
+  if refusal is not none { return }
+
+  (@replayed, @beside, @views) = (at, beside, Deque())
+  (left, right) = (@takes[at], @takes[beside else at])
+  (left_frames, right_frames) = (padded(left, right), padded(right, left))
+  var tick = 0
+  while left_frames.get(tick * speed / 100) is some(frame) {
+    @views.push_back((frame, beside.map(_ => right_frames[tick * speed / 100])))
+    tick += 1
+  }
+}
+
+// Repeats a take's first and last frames until it lines up with another.
+fn padded(side: Take, other: Take) -> List<Int> {
+  var frames = copy side.frames
+  for _ in side.first_movement - side.frames[0]..other.first_movement - other.frames[0] {
+    frames.insert(0, side.frames[0])
+  }
+
+  for _ in side.frames.count(i => i >= side.first_movement)..other.frames.count(
+    i => i >= other.first_movement
+  ) {
+    frames.push(side.frames[side.frames.size - 1])
+  }
+
+  frames
+}
+
+fn Model.save(edit self, edit practice: Mirror, at: Int) {
+  refusal = refusal_of(() => practice.save(@takes[at].handle))
+  clip = (@settings.lead_in + @settings.longest_attempt).seconds()
+  left = @settings.pool_frames - (@favorites + [at]).sum(i => @takes[i].frames.size)
+  short = 3 * clip + @settings.hold.seconds() + 1 - left
+  if not @is_kept(at) {
+    expect refusal == :not_kept
+  } else if short > 0 and not @favorites.has(at) {
+    expect refusal == :no_room(short)
+  } else {
+    expect refusal is none
+    @favorites.push_unique(at)
+  }
+}
+
+fn Model.forget(edit self, edit practice: Mirror, at: Int) {
+  refusal = refusal_of(() => practice.forget(@takes[at].handle))
+  expect refusal == if @beside == at { some(Refusal.beside_replay) } else { none }
+  if refusal is none { @favorites.retain(i => i != at) }
+}
+
+fn Model.take_step(edit self, edit practice: Mirror, step: Step) {
+  match step {
+    :sign(moving, still) => for i in 0..moving + still { @film(edit practice, i < moving) }
+    :watch(ticks) => for _ in 0..ticks {
+      seen = practice.next_view().map(view => {
+        (
+          shown(practice, view.attempt) else -1,
+          view.favorite.map(frame => shown(practice, frame) else -1),
+        )
+      })
+
+      expect seen == @views.pop_front()
+    }
+    :replay(pick, speed) => if @recent(pick) is some(at) { @replay(edit practice, at, speed, none) }
+    :compare(pick, speed, other) => if @recent(pick) is some(at) {
+      @replay(edit practice, at, speed, @favorite(other))
+    }
+    :stop => {
+      practice.stop_replay()
+      (@replayed, @beside, @views) = (none, none, Deque())
+    }
+    :save(pick) => if @recent(pick) is some(at) { @save(edit practice, at) }
+    :forget(pick) => if @favorite(pick) is some(at) { @forget(edit practice, at) }
+  }
+
+  expect practice.favorites == @favorites.map(at => @takes[at].handle)
+  for at, taken in @takes {
+    expect practice.is_kept(taken.handle) == @is_kept(at)
+    if @is_kept(at) { expect contents(practice, taken.handle) == taken.frames }
+  }
+}
+
+fn Model.recent(self, pick: Few) -> Int? {
+  if @takes.is_empty() { none } else { max(@takes.size - 1 - pick / 3, 0) }
+}
+
+fn Model.favorite(self, pick: Few) -> Int? {
+  if @favorites.is_empty() { none } else { @favorites[pick % @favorites.size] }
+}
+
+fn numbers(start: Int, end: Int) -> List<Int> { List.filled_by(end - start, i => start + i) }
+
+fn refusal_of(call: fn() fails Refusal) -> Refusal? {
+  call() catch refusal { return refusal }
+  none
+}
+
+fn run(hold: Int, lead_in: Int, longest: Int, spare: Int, steps: [Step]) -> Model {
+  settings = Settings {
+    ..small,
+    hold: 1s * hold,
+    lead_in: 1s * lead_in,
+    longest_attempt: 1s * longest,
+    pool_frames: 3 * (lead_in + longest) + hold + 1 + spare,
+  }
+
+  var practice = Mirror.new(settings), model = Model { settings }
+  for step in steps { model.take_step(edit practice, step) }
+  model
+}
+
+test "it agrees with the model" (
+  hold: Short,
+  lead_in: Few,
+  longest: Short,
+  spare: Few,
+  steps: List<Step>,
+) {
+  _ = run(hold, lead_in, longest, 2 * spare, steps)
+}
+
+// Generated lists are short, and seldom take the ring round while the pool is full.
+test "it agrees with the model through long sessions" {
+  seed = each(0..24)
+  var rng = random.new(seed)
+  steps = List.filled_by(400, _ => {
+    (a, b, speed) = (Few(rng.below(10)), Few(rng.below(10)), Speed(30 + rng.below(71)))
+    match rng.below(12) {
+      0..=3 => Step.sign(a, b)
+      4 | 5 => Step.watch(a)
+      6 => Step.replay(a, speed)
+      7 => Step.compare(a, speed, b)
+      8 => Step.stop
+      9 | 10 => Step.save(a)
+      else => Step.forget(a)
+    }
+  })
+
+  model = run(hold: 1 + seed % 4, lead_in: seed % 3 * 2, longest: 6, spare: seed, steps)
+  expect model.takes.size > 40
+}
