@@ -14,6 +14,7 @@ import ./detector { Span }
 unique type Slot { number: Int, pixels: List<u8> }
 
 pub unique type Pool {
+  pub readonly frame_size: Size,
   slots: List<Slot>,
   pub readonly kept: Size = 0,
 
@@ -23,15 +24,37 @@ pub unique type Pool {
   // The ring has the frames from `oldest` up to `recorded`, in the slots that lead up to the head.
   pub readonly oldest: Int = 0,
   pub readonly recorded: Int = 0,
+
+  // What the camera wrote for each frame so far.
+  pub readonly filmed: ProofOnly<List<List<u8>>> = proof_only([]),
 }
   where kept <= head < slots.size
     and 0 <= oldest <= recorded
     and recorded - oldest < slots.size - kept
+  claim @filmed.size == @recorded
+  claim every slot in @slots { slot.pixels.size == @frame_size }
+  claim every i in 0..@kept {
+    0 <= @slots[i].number < @oldest and @slots[i].pixels == @filmed[@slots[i].number]
+  }
+
+  claim every j in 0..@kept {
+    every i in 0..j { @slots[i].number < @slots[j].number }
+  }
+  claim every i in @kept..@slots.size {
+    number = @recorded - age(i, @head, @slots.size - @kept)
+    if number >= @oldest {
+      @slots[i].number == number and @slots[i].pixels == @filmed[number]
+    }
+  }
 
 pub fn Pool.new(capacity: Size, frame_size: Size) -> Pool {
   require capacity >= 1
 
+  claim result.capacity() == capacity and result.frame_size == frame_size
+  claim result.kept == 0 and result.recorded == 0
+
   Pool {
+    frame_size,
     slots: List.filled_by(capacity, _ => Slot {
       number: 0,
       pixels: List.filled(frame_size, u8(0)),
@@ -39,12 +62,25 @@ pub fn Pool.new(capacity: Size, frame_size: Size) -> Pool {
   }
 }
 
+pub fn Pool.capacity(self) -> Size { @slots.size }
+
 pub fn Pool.ring_size(self) -> Size { @slots.size - @kept }
 
 // Has `fill` write the next frame straight into its buffer. If that fails, nothing is recorded.
 pub fn Pool.record<E>(edit self, fill: fn(edit [u8]) fails E) fails E {
+  claim @has_shape_of(old self) and @kept == old @kept
+  claim every number: Int { @keeps(number) == (old self).keeps(number) }
+  claim if succeeds {
+    @recorded == old @recorded + 1
+      and @filmed[..old @recorded] == old @filmed
+      and @oldest == max(old @oldest, @recorded - (@capacity() - @kept - 1))
+  } else {
+    @filmed == old @filmed and @oldest == old @oldest
+  }
+
   fill(edit @slots[@head].pixels[..])
   @slots[@head].number = @recorded
+  @filmed = proof_only(@filmed + [@slots[@head].pixels])
   @head = if @head + 1 < @slots.size { @head + 1 } else { @kept }
   @recorded += 1
   @oldest = max(@oldest, @recorded - (@slots.size - @kept - 1))
@@ -52,6 +88,11 @@ pub fn Pool.record<E>(edit self, fill: fn(edit [u8]) fails E) fails E {
 
 // Lends a frame's pixels, or returns none if the pool no longer has it.
 pub fn Pool.pixels(self, number: Int) -> [u8]? {
+  claim (result is not none) == (@oldest <= number < @recorded or @keeps(number))
+  claim if result is some(pixels) {
+    0 <= number < @recorded and pixels == @filmed[number] and pixels.size == @frame_size
+  }
+
   if @oldest <= number < @recorded { return @slots[@ring_index(number)].pixels[..] }
   at = @kept_before(number)
   if at < @kept and @slots[at].number == number { @slots[at].pixels[..] } else { none }
@@ -62,20 +103,48 @@ pub fn Pool.pixels(self, number: Int) -> [u8]? {
 pub fn Pool.keep(edit self, span: Span) {
   require @oldest <= span.start, span.end <= @recorded
 
+  claim @has_shape_of(old self) and @filmed == old @filmed
+  claim @kept == old @kept + span.size() and @oldest == span.end
+  claim every number: Int {
+    @keeps(number) == ((old self).keeps(number) or span.start <= number < span.end)
+  }
+
   start = @ring_index(span.start) - @kept
   @slots[@kept..].rotate_left(start)
   @head = @kept + (@recorded - span.start)
   @kept += span.size()
   @oldest = span.end
+
+  prove every i in 0..old @kept { @slots[i].number == (old @slots)[i].number }
+  prove every i in old @kept..@kept { @slots[i].number == span.start + i - old @kept }
+  prove every number in span.start..span.end {
+    @slots[old @kept + number - span.start].number == number and @keeps(number)
+  }
 }
 
 // Gives kept frames back to the ring. They go in at its head, so they're the first to be reused.
 pub fn Pool.release(edit self, span: Span) {
+  proved require @keeps_all(span)
+
+  claim @has_shape_of(old self) and @filmed == old @filmed
+  claim @kept <= old @kept - span.size() and @oldest == old @oldest
+  claim every number: Int {
+    @keeps(number) == ((old self).keeps(number) and not span.start <= number < span.end)
+  }
+
   start = @kept_before(span.start)
   size = @kept_before(span.end) - start
+  proof needs_a_slot_each(self, span.start, span.end, start, start + size)
   @slots[start..@head].rotate_left(size)
   @kept -= size
   @head -= size
+
+  prove every i in 0..start { @slots[i].number == (old @slots)[i].number }
+  prove every i in start..@kept { @slots[i].number == (old @slots)[i + size].number }
+  prove every i in 0..start { @keeps((old @slots)[i].number) }
+  prove every i in start + size..old @kept {
+    @slots[i - size].number == (old @slots)[i].number and @keeps((old @slots)[i].number)
+  }
 }
 
 fn Pool.ring_index(self, number: Int) -> Size {
@@ -87,5 +156,46 @@ fn Pool.ring_index(self, number: Int) -> Size {
 
 // How many of the kept frames were recorded before this one.
 fn Pool.kept_before(self, number: Int) -> Size {
+  claim result <= @kept
+  claim every i in 0..@kept { (i < result) == (@slots[i].number < number) }
+
   @slots[..@kept].partition_point(slot => slot.number < number)
+}
+
+// The claims are written in terms of these definitions, which are never compiled.
+
+pub spec fn Pool.keeps(self, number: Int) -> Bool {
+  any i in 0..@kept { @slots[i].number == number }
+}
+
+pub spec fn Pool.keeps_all(self, span: Span) -> Bool {
+  every number in span.start..span.end { @keeps(number) }
+}
+
+pub spec fn Pool.has_shape_of(self, other: Pool) -> Bool {
+  @slots.size == other.slots.size and @frame_size == other.frame_size
+}
+
+// How many frames ago a slot of the ring was last at the head.
+spec fn age(at: Int, head: Int, ring_size: Int) -> Int {
+  if at < head { head - at } else { head - at + ring_size }
+}
+
+// If the frames from `first` up to `end` are all kept between two slots, there are that many slots.
+proof fn needs_a_slot_each(pool: Pool, first: Int, end: Int, low: Int, high: Int) {
+  require 0 <= low <= high <= pool.kept
+  require every number in first..end { pool.keeps(number) }
+  require every i in 0..pool.kept {
+    if first <= pool.slots[i].number < end { low <= i < high }
+  }
+
+  claim end - first <= high - low
+
+  decreases high - low
+
+  if first < end {
+    prove pool.keeps(end - 1)
+    prove low < high and pool.slots[high - 1].number >= end - 1
+    needs_a_slot_each(pool, first, end - 1, low, high - 1)
+  }
 }
