@@ -42,8 +42,7 @@ pub fn Detector.observe(edit self, is_moving: Bool) -> Span? {
   claim @moved == old @moved + [is_moving] and @hold == old @hold
 
   // An attempt ends exactly when the pause after a movement reaches the hold.
-  claim (result is not none)
-    == (@seen > @hold and @moved[@seen - @hold - 1] and is_still(@moved, @seen - @hold, @seen))
+  claim (result is not none) == ends_with_hold(@moved, @hold)
 
   // It ends with that movement, and no movement came within the hold before its start.
   claim if result is some(span) {
@@ -69,4 +68,10 @@ pub fn Detector.observe(edit self, is_moving: Bool) -> Span? {
 // Whether nothing moved from `start` up to `end`. Nothing moved before the first frame.
 pub spec fn is_still(moved: [Bool], start: Int, end: Int) -> Bool {
   every i in max(start, 0)..min(end, moved.size) { not moved[i] }
+}
+
+// Whether the last frames are a movement and then exactly `hold` still ones.
+pub spec fn ends_with_hold(moved: [Bool], hold: Size) -> Bool {
+  pause_start = moved.size - hold
+  pause_start > 0 and moved[pause_start - 1] and is_still(moved, pause_start, moved.size)
 }

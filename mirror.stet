@@ -6,7 +6,7 @@ pub module
 must only panic explicitly
 
 import ./attempt as handles
-import ./detector { Detector, Span }
+import ./detector { Detector, Span, ends_with_hold }
 import ./movement { changed_pixels }
 import ./pool { Pool }
 import ./replay as playback { Replay }
@@ -65,7 +65,48 @@ pub unique type Mirror {
 
   // In the order that they were saved.
   pub readonly favorites: List<Attempt> = [],
+  saved_frames: Size = 0,
 }
+  claim @pool.capacity() == @plan.pool_frames
+  claim @detector.hold == @plan.hold and @detector.seen == @pool.recorded
+
+  // Every frame of a kept attempt is out of the camera's reach, and belongs to no other attempt.
+  claim every attempt: Attempt {
+    if is_held(attempt, @latest, @playing, @favorites) {
+      @pool.keeps_all(attempt.span)
+        and attempt.size() <= @plan.clip_size()
+        and attempt.span.end <= end_of(@latest)
+    }
+  }
+
+  claim every a: Attempt {
+    every b: Attempt {
+      if a != b
+          and is_held(a, @latest, @playing, @favorites)
+          and is_held(b, @latest, @playing, @favorites) {
+        a.span.end <= b.span.start or b.span.end <= a.span.start
+      }
+    }
+  }
+
+  claim every j in 0..@favorites.size {
+    every i in 0..j { @favorites[i] != @favorites[j] }
+  }
+  claim if @playing?.beside is some(favorite) { @favorites.has(favorite) }
+
+  // No frame is kept for nothing, and the favorites stay within their room.
+  claim @pool.kept <= frames_held(@latest, @playing?.attempt, @favorites)
+  claim @saved_frames == frames_in(@favorites) and @saved_frames <= @plan.room_for_favorites()
+
+  // The ring has all that the next attempt could need.
+  claim end_of(@latest) <= @pool.oldest
+  claim @pool.oldest <= max(end_of(@latest), @pool.recorded - @plan.clip_size() - @plan.hold)
+  claim if @detector.attempt is some(movement) { end_of(@latest) <= movement.start }
+
+  // No call changes what a frame showed when it was recorded.
+  claim every pub method {
+    @pool.recorded >= old @pool.recorded and @pool.filmed[..old @pool.recorded] == old @pool.filmed
+  }
 
 // Allocates the whole pool.
 pub fn Mirror.new(settings: Settings) -> Mirror fails BadSettings {
@@ -80,14 +121,49 @@ pub fn Mirror.new(settings: Settings) -> Mirror fails BadSettings {
 // Records one frame. `capture` is lent a buffer from the pool, and has to write all of it. If that
 // fails, its failure is passed on and nothing is recorded.
 pub fn Mirror.record<E>(edit self, capture: fn(edit [u8]) fails E) -> Event fails E {
-  claim never allocates
+  claim @favorites == old @favorites and identical(@playing, old @playing)
+  claim if fails {
+    @latest == old @latest and @pool.recorded == old @pool.recorded
+  }
+
+  claim if succeeds {
+    @detector.moved == old @detector.moved + [@movement >= @plan.min_movement]
+  }
+
+  // An attempt ends exactly when the pause after a movement reaches the hold.
+  claim if succeeds {
+    (result is :finished(_) | :too_long(_)) == ends_with_hold(@detector.moved, @plan.hold)
+  }
+
+  // It has all of its movement, and all the lead-in that no earlier attempt has.
+  claim if succeeds and result is :finished(attempt) {
+    old @detector.attempt is some(movement)
+      and @latest == attempt
+      and attempt.span.end == movement.end
+      and attempt.span.start + attempt.lead_in == movement.start
+      and attempt.lead_in == min(@plan.lead_in, movement.start - end_of(old @latest))
+  }
+
+  claim if succeeds and result is :too_long(attempt) {
+    old @detector.attempt is some(movement)
+      and @latest == attempt
+      and attempt.span.end == movement.end
+      and movement.size() > @plan.longest_attempt
+  }
 
   @pool.record(capture)
-  @movement = @newest_movement()
-  match @detector.observe(@movement >= @plan.min_movement) {
-    some(movement) => @finish_attempt(movement)
-    none => if @detector.attempt is none { :waiting } else { :signing }
+  @movement = newest_movement(@pool, @plan.noise)
+  movement = @detector.observe(@movement >= @plan.min_movement) else {
+    return if @detector.attempt is none { :waiting } else { :signing }
   }
+
+  attempt = keep_attempt(edit @pool, movement, end_of(@latest), @plan)
+  if replace(edit @latest, attempt) is some(previous)
+      and not is_held(previous, @latest, @playing, @favorites) {
+    @pool.release(previous.span)
+  }
+
+  if movement.size() > @plan.longest_attempt { :too_long(attempt) } else { :finished(attempt) }
 }
 
 // The newest frame, for a live picture.
@@ -97,11 +173,22 @@ pub fn Mirror.live(self) -> Frame? {
 
 // Lends a frame's pixels without copying them, or returns none if the frame is no longer in the
 // pool.
-pub fn Mirror.pixels(self, frame: Frame) -> [u8]? { @pool.pixels(frame.number) }
+pub fn Mirror.pixels(self, frame: Frame) -> [u8]? {
+  claim if result is some(pixels) { pixels == @pool.filmed[frame.number] }
+  claim every attempt: Attempt {
+    if @is_kept(attempt) and attempt.span.start <= frame.number < attempt.span.end {
+      result is not none
+    }
+  }
+
+  @pool.pixels(frame.number)
+}
 
 // Whether an attempt's frames are safe from the camera.
 pub fn Mirror.is_kept(self, attempt: Attempt) -> Bool {
-  @latest == attempt or @replaying() == attempt or @favorites.has(attempt)
+  claim result == (@latest == attempt or @replaying() == attempt or @favorites.has(attempt))
+
+  is_held(attempt, @latest, @playing, @favorites)
 }
 
 // Starts to replay an attempt from its beginning, in place of any other replay. Its frames are kept
@@ -136,50 +223,97 @@ pub fn Mirror.stop_replay(edit self) { @set_replay(none) }
 
 // Keeps an attempt until it's forgotten. Saving it a second time does nothing.
 pub fn Mirror.save(edit self, attempt: Attempt) fails Refusal {
+  spec is_new = not (old @favorites).has(attempt)
+  spec frames_left = old @plan.pool_frames - frames_in(old @favorites) - attempt.size()
+  spec frames_needed = 3 * (old @plan.lead_in + old @plan.longest_attempt) + old @plan.hold + 1
+
+  claim fails == (not (old self).is_kept(attempt) or (is_new and frames_left < frames_needed))
+  claim if succeeds and is_new {
+    @favorites == old @favorites + [attempt]
+  } else {
+    identical(self, old self)
+  }
+
   if not @is_kept(attempt) { fail :not_kept }
   if @favorites.has(attempt) { return }
   room = @room_to_save()
   if attempt.size() > room { fail :no_room(attempt.size() - room) }
   @favorites.push(attempt)
+  @saved_frames += attempt.size()
 }
 
 // How many more frames can be saved.
-pub fn Mirror.room_to_save(self) -> Int {
-  @plan.room_for_favorites() - @favorites.sum(favorite => favorite.size())
-}
+pub fn Mirror.room_to_save(self) -> Int { @plan.room_for_favorites() - @saved_frames }
 
 // Gives a favorite's room back. If it's the latest attempt, or is being replayed, it's still kept
 // as that.
 pub fn Mirror.forget(edit self, favorite: Attempt) fails Refusal {
   claim never allocates
+  claim fails == (not (old @favorites).has(favorite) or old @playing?.beside == favorite)
+  claim if fails { identical(self, old self) }
+  claim if succeeds {
+    every other: Attempt {
+      @favorites.has(other) == ((old @favorites).has(other) and other != favorite)
+    }
+  }
 
   at = @favorites.find(favorite) else fail :not_a_favorite
   if @playing is some(replay) and replay.beside == favorite { fail :beside_replay }
   _ = @favorites.remove(at)
-  @release_unless_kept(favorite)
+  @saved_frames -= favorite.size()
+  if not is_held(favorite, @latest, @playing, @favorites) { @pool.release(favorite.span) }
 }
 
 fn Mirror.set_replay(edit self, replay: Replay?) {
+  proved require if replay is some(next) {
+    @is_kept(next.attempt) and if next.beside is some(favorite) { @favorites.has(favorite) }
+  }
+
   previous = @replaying()
   @playing = replay
-  @release_unless_kept(previous)
+  if previous is some(attempt) and not is_held(attempt, @latest, @playing, @favorites) {
+    @pool.release(attempt.span)
+  }
 }
 
-fn Mirror.release_unless_kept(edit self, candidate: Attempt?) {
-  if candidate is some(attempt) and not @is_kept(attempt) { @pool.release(attempt.span) }
+fn keep_attempt(edit pool: Pool, movement: Span, earliest: Int, plan: setup.Plan) -> Attempt {
+  proved require 0 <= earliest <= movement.start and movement.end <= pool.recorded
+  proved require pool.oldest <= max(earliest, movement.end - plan.clip_size())
+
+  attempt = Attempt.around(movement, earliest, plan)
+  pool.keep(attempt.span)
+  attempt
 }
 
-fn Mirror.newest_movement(self) -> Int {
-  if @pool.recorded < 2 { return 0 }
-  before = @pool.pixels(@pool.recorded - 2) else panic("the ring has the last two frames")
-  after = @pool.pixels(@pool.recorded - 1) else panic("the ring has the last two frames")
-  changed_pixels(before, after, @plan.noise)
+fn is_held(attempt: Attempt, latest: Attempt?, playing: Replay?, favorites: [Attempt]) -> Bool {
+  latest == attempt or playing?.attempt == attempt or favorites.has(attempt)
 }
 
-fn Mirror.finish_attempt(edit self, movement: Span) -> Event {
-  attempt = Attempt.around(movement, @latest?.span.end else 0, @plan)
-  @pool.keep(attempt.span)
-  previous = replace(edit @latest, attempt)
-  @release_unless_kept(previous)
-  if movement.size() > @plan.longest_attempt { :too_long(attempt) } else { :finished(attempt) }
+// The first frame that a later attempt could have.
+fn end_of(latest: Attempt?) -> Int { latest?.span.end else 0 }
+
+fn newest_movement(pool: Pool, noise: u8) -> Int {
+  if pool.recorded < 2 { return 0 }
+  before = pool.pixels(pool.recorded - 2) else panic("the ring has the last two frames")
+  after = pool.pixels(pool.recorded - 1) else panic("the ring has the last two frames")
+  changed_pixels(before, after, noise)
+}
+
+// How many frames the kept attempts have, counting each attempt once.
+spec fn frames_held(latest: Attempt?, replayed: Attempt?, favorites: [Attempt]) -> Int {
+  frames_in(favorites)
+    + unsaved_size(latest, favorites)
+    + if replayed == latest { 0 } else { unsaved_size(replayed, favorites) }
+}
+
+spec fn unsaved_size(attempt: Attempt?, favorites: [Attempt]) -> Int {
+  if attempt is some(kept) and not favorites.has(kept) {
+    kept.span.end - kept.span.start
+  } else {
+    0
+  }
+}
+
+spec fn frames_in(attempts: [Attempt]) -> Int {
+  attempts.sum(attempt => attempt.span.end - attempt.span.start)
 }

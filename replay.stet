@@ -16,9 +16,9 @@ internal type Replay {
   pub speed: Speed,
 
   // How many frames have had their time, and what percentage of its time the next one has had.
-  step: Size = 0,
+  step: Int = 0,
   percent: Size = 0,
-} where percent < 100
+} where step >= 0 and percent < 100
 
 internal fn Replay.new(attempt: Attempt, beside: Attempt?, speed: Speed) -> Replay {
   Replay { attempt, beside, speed }
@@ -32,7 +32,7 @@ internal fn Replay.next(edit self) -> View? {
   if @attempt.ends_by(offset) and other.ends_by(offset) { return none }
 
   progress = @percent + @speed
-  @step += progress / 100
+  if progress >= 100 { @step += 1 }
   @percent = progress % 100
   View {
     attempt: @attempt.nearest_frame(offset),
