@@ -61,7 +61,7 @@ pub unique type Mirror {
 
   // The attempt that finished last. It's kept until the next one finishes.
   pub readonly latest: Attempt? = none,
-  playing: Replay? = none,
+  internal readonly playing: Replay? = none,
 
   // In the order that they were saved.
   pub readonly favorites: List<Attempt> = [],
@@ -209,6 +209,10 @@ pub fn Mirror.replaying(self) -> Attempt? { @playing?.attempt }
 // each frame that the camera takes. To pause, don't call it.
 pub fn Mirror.next_view(edit self) -> View? {
   claim never allocates
+  claim if result is some(view) {
+    @pixels(view.attempt) is not none
+      and if view.favorite is some(frame) { @pixels(frame) is not none }
+  }
 
   edit replay = try @playing
   replay.next()

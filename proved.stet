@@ -1,6 +1,7 @@
 // This file is only here for its proofs, and the package's users can't import it.
 
-import ./mirror { Event, Mirror }
+import ./mirror { Attempt, Event, Mirror, Speed }
+import ./replay { Replay }
 
 pub data Unplugged {}
 
@@ -13,4 +14,81 @@ pub fn record_any(edit practice: Mirror, picture: [u8]) -> Event fails Unplugged
   practice.record((edit pixels) => {
     for i in 0..pixels.size { pixels[i] = picture.get(i) else fail Unplugged {} }
   })
+}
+
+// What a caller might do between one view and the next.
+pub type Action = record(List<u8>) | set_speed(Speed) | save(Attempt) | forget(Attempt)
+
+// Starts a replay, and takes a view after each list of actions. Returns the numbers of the frames
+// that one side showed, and whether the replay came to its end.
+pub fn watch(
+  edit practice: Mirror,
+  attempt: Attempt,
+  favorite: Attempt?,
+  speed: Speed,
+  is_favorite_side: Bool,
+  ticks: [List<Action>],
+) -> (List<Int>, Bool) {
+  spec side = if is_favorite_side { favorite else attempt } else { attempt }
+
+  claim fails
+    == (not (old practice).is_kept(attempt)
+      or (favorite is some(saved) and not (old practice).favorites.has(saved)))
+
+  // It begins with the first frame, never skips one or goes back, and only ends after the last.
+  claim if succeeds { is_in_order(result.0, side) }
+  claim if succeeds and result.1 { result.0.last() == side.span.end - 1 }
+
+  practice.replay(attempt, speed, favorite)
+  var shown = List<Int>()
+  for actions in ticks {
+    invariant is_in_order(shown, side)
+    invariant practice.playing is some(replay)
+      and replay.attempt == attempt
+      and replay.beside == favorite
+      and if shown.last() is some(last) {
+        last == position(replay, side, replay.step)
+          or last == position(replay, side, replay.step - 1)
+      } else {
+        replay.step == 0
+      }
+
+    act(edit practice, actions)
+    view = practice.next_view() else return (shown, true)
+    frame = if is_favorite_side { view.favorite else view.attempt } else { view.attempt }
+    shown.push(frame.number)
+  }
+
+  (shown, false)
+}
+
+fn act(edit practice: Mirror, actions: [Action]) {
+  claim is_at_same_place(practice.playing, old practice.playing)
+
+  for action in actions {
+    invariant is_at_same_place(practice.playing, old practice.playing)
+
+    match action {
+      :record(picture) => _ = record_any(edit practice, picture) catch _ { continue }
+      :set_speed(speed) => practice.set_speed(speed)
+      :save(attempt) => practice.save(attempt) catch _ {}
+      :forget(attempt) => practice.forget(attempt) catch _ {}
+    }
+  }
+}
+
+spec fn is_in_order(shown: [Int], side: Attempt) -> Bool {
+  (shown.is_empty() or shown[0] == side.span.start)
+    and (every number in shown { number < side.span.end })
+    and every i in 1..shown.size { shown[i] == shown[i - 1] or shown[i] == shown[i - 1] + 1 }
+}
+
+spec fn is_at_same_place(a: Replay?, b: Replay?) -> Bool {
+  a?.attempt == b?.attempt and a?.beside == b?.beside and a?.step == b?.step
+}
+
+// The frame that one side of a replay shows at this step.
+spec fn position(replay: Replay, side: Attempt, step: Int) -> Int {
+  wait = max(replay.attempt.lead_in, replay.beside?.lead_in else 0) - side.lead_in
+  min(side.span.start + max(step - wait, 0), side.span.end - 1)
 }

@@ -16,8 +16,8 @@ internal type Replay {
   pub speed: Speed,
 
   // How many frames have had their time, and what percentage of its time the next one has had.
-  step: Int = 0,
-  percent: Size = 0,
+  pub readonly step: Int = 0,
+  pub readonly percent: Size = 0,
 } where step >= 0 and percent < 100
 
 internal fn Replay.new(attempt: Attempt, beside: Attempt?, speed: Speed) -> Replay {
