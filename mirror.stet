@@ -7,7 +7,7 @@ must only panic explicitly
 
 import ./attempt as handles
 import ./detector { Detector, Span, ends_with_hold }
-import ./movement { changed_pixels }
+import ./movement { changed_pixels, changes }
 import ./pool { Pool }
 import ./replay as playback { Replay }
 import ./settings as setup
@@ -126,6 +126,8 @@ pub fn Mirror.record<E>(edit self, capture: fn(edit [u8]) fails E) -> Event fail
     @latest == old @latest and @pool.recorded == old @pool.recorded
   }
 
+  // A frame moves if enough of its pixels differ from those of the frame before.
+  claim if succeeds { @movement == last_changes(@pool.filmed, @plan.noise) }
   claim if succeeds {
     @detector.moved == old @detector.moved + [@movement >= @plan.min_movement]
   }
@@ -320,4 +322,10 @@ spec fn unsaved_size(attempt: Attempt?, favorites: [Attempt]) -> Int {
 
 spec fn frames_in(attempts: [Attempt]) -> Int {
   attempts.sum(attempt => attempt.span.end - attempt.span.start)
+}
+
+spec fn last_changes(frames: [List<u8>], noise: u8) -> Int {
+  if frames.size < 2 { return 0 }
+  newest = frames[frames.size - 1]
+  changes(frames[frames.size - 2], newest, noise, newest.size)
 }

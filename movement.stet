@@ -5,42 +5,67 @@ must only panic explicitly
 
 // A row is compared in one go, with a byte for each column's count.
 const row_size = 64
-const block_size = 255 * row_size
+const max_rows = 255
 
 // Counts the pixels whose brightness changed by more than `noise`. Unlike a sum of the differences,
 // this doesn't let faint grain over the whole picture outweigh one moving finger.
 pub simd fn changed_pixels(before: [u8], after: [u8], noise: u8) -> Int {
   require before.size == after.size
 
-  tested claim same as plain_changed_pixels
+  claim result == changes(before, after, noise, before.size)
 
-  rows_end = before.size.round_down(row_size)
-  var changed = 0
-  for start in 0..rows_end by block_size {
-    end = min(start + block_size, rows_end)
-    changed += changed_in_block(before[start..end], after[start..end], noise)
+  var changed = 0, at: Size = 0
+  while at + row_size <= before.size {
+    invariant at <= before.size and changed == changes(before, after, noise, at)
+
+    rows = min((before.size - at) / row_size, max_rows)
+    changed += changed_in_rows(before, after, noise, at, rows)
+    at += rows * row_size
   }
 
-  for i in rows_end..before.size { changed += change(before[i], after[i], noise) }
+  for i in at..before.size {
+    invariant changed == changes(before, after, noise, i)
+
+    changed += change(before[i], after[i], noise)
+  }
+
   changed
 }
 
-// Takes whole rows, and no more of them than a byte can count.
-inline fn changed_in_block(before: [u8], after: [u8], noise: u8) -> u16 {
-  require before.size == after.size, before.size <= block_size
+inline fn changed_in_rows(before: [u8], after: [u8], noise: u8, start: Size, rows: Size) -> u16 {
+  require before.size == after.size, rows <= max_rows, start + rows * row_size <= before.size
 
-  // A block is too short for these sums to wrap, and a guard would keep them out of vectors.
-  var columns = [u8(0); row_size], at: Size = 0
-  while at + row_size <= before.size {
+  claim result
+    == changes(before, after, noise, start + rows * row_size) - changes(before, after, noise, start)
+
+  // There are too few rows for these sums to wrap, and a guard would keep them out of vectors.
+  var columns = [u8(0); row_size]
+  for row in 0..rows {
+    invariant every count in columns { count <= row }
+    invariant columns.sum()
+      == changes(before, after, noise, start + row * row_size)
+        - changes(before, after, noise, start)
+
+    at = start + row * row_size
     for k in 0..row_size {
+      invariant every i in 0..row_size {
+        columns[i] <= if i < k { row + 1 } else { row }
+      }
+
+      invariant columns.sum()
+        == changes(before, after, noise, at + k) - changes(before, after, noise, start)
+
       columns[k] = columns[k] +% change(before[at + k], after[at + k], noise)
     }
-
-    at += row_size
   }
 
   var changed: u16 = 0
-  for count in columns { changed = changed +% u16(count) }
+  for k in 0..row_size {
+    invariant changed == columns[..k].sum() and changed <= k * max_rows
+
+    changed = changed +% u16(columns[k])
+  }
+
   changed
 }
 
@@ -48,14 +73,11 @@ inline fn change(before: u8, after: u8, noise: u8) -> u8 {
   if max(before, after) - min(before, after) > noise { 1 } else { 0 }
 }
 
-// The plain version, which says what the right answer is.
-pub fn plain_changed_pixels(before: [u8], after: [u8], noise: u8) -> Int {
-  require before.size == after.size
+// How many of the first `size` pixels changed by more than the noise.
+pub spec fn changes(before: [u8], after: [u8], noise: u8, size: Int) -> Int {
+  claim 0 <= result <= max(size, 0)
 
-  var changed = 0
-  for i in 0..before.size {
-    if (Int(before[i]) - Int(after[i])).abs() > noise { changed += 1 }
-  }
-
-  changed
+  if size <= 0 or size > min(before.size, after.size) { return 0 }
+  changes(before, after, noise, size - 1)
+    + Int((Int(before[size - 1]) - Int(after[size - 1])).abs() > noise)
 }

@@ -1,5 +1,19 @@
 import random
 
+const block_size = max_rows * row_size
+
+// The plain version, which says what the right answer is.
+fn plain_changed_pixels(before: [u8], after: [u8], noise: u8) -> Int {
+  require before.size == after.size
+
+  var changed = 0
+  for i in 0..before.size {
+    if (Int(before[i]) - Int(after[i])).abs() > noise { changed += 1 }
+  }
+
+  changed
+}
+
 test "a pixel counts once it's brighter or darker by more than the noise" {
   expect changed_pixels([100, 100, 100], [110, 90, 100], 10) == 0
   expect changed_pixels([100, 100, 100], [111, 89, 100], 10) == 2
