@@ -103,6 +103,13 @@ pub unique type Mirror {
   claim @pool.oldest <= max(end_of(@latest), @pool.recorded - @plan.clip_size() - @plan.hold)
   claim if @detector.attempt is some(movement) { end_of(@latest) <= movement.start }
 
+  // Only `forget` loses a favorite, and no call changes the settings.
+  claim every pub method except [forget] {
+    every favorite in old @favorites { @favorites.has(favorite) }
+  }
+
+  claim every pub method { @plan == old @plan }
+
   // No call changes what a frame showed when it was recorded.
   claim every pub method {
     @pool.recorded >= old @pool.recorded and @pool.filmed[..old @pool.recorded] == old @pool.filmed
@@ -110,6 +117,8 @@ pub unique type Mirror {
 
 // Allocates the whole pool.
 pub fn Mirror.new(settings: Settings) -> Mirror fails BadSettings {
+  claim if succeeds { result.plan.follows(settings) }
+
   plan = settings.plan()
   Mirror {
     plan,

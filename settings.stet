@@ -54,10 +54,7 @@ internal data Plan {
     and 3 * (lead_in + longest_attempt) + hold + 1 <= pool_frames
 
 internal fn Settings.plan(self) -> Plan fails BadSettings {
-  // The hold is rounded up, so a pause of that many frames is never shorter than the one chosen.
-  claim if succeeds {
-    (result.hold - 1) * 1_000_000 < @hold.micros() * @frames_per_second <= result.hold * 1_000_000
-  }
+  claim if succeeds { result.follows(self) }
 
   if @width < 1 { fail :out_of_range("width") }
   if @height < 1 { fail :out_of_range("height") }
@@ -103,4 +100,20 @@ inline fn live_frames(clip_size: i128, hold: i128) -> i128 { 3 * clip_size + hol
 
 inline fn frames_in(time: Duration, frames_per_second: Int) -> i128 {
   (i128(time.micros()) * frames_per_second + 999_999).floor_div(1_000_000)
+}
+
+// Times are rounded up, so a pause of `hold` frames is never shorter than the hold that was chosen.
+internal spec fn Plan.follows(self, settings: Settings) -> Bool {
+  rate = settings.frames_per_second
+  is_rounded_up(@hold, settings.hold, rate)
+    and is_rounded_up(@lead_in, settings.lead_in, rate)
+    and is_rounded_up(@longest_attempt, settings.longest_attempt, rate)
+    and @frame_size == settings.width * settings.height
+    and @pool_frames == settings.pool_frames
+    and @noise == settings.noise
+    and @min_movement == settings.min_movement
+}
+
+spec fn is_rounded_up(frames: Int, time: Duration, frames_per_second: Int) -> Bool {
+  (frames - 1) * 1_000_000 < time.micros() * frames_per_second <= frames * 1_000_000
 }
