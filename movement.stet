@@ -16,8 +16,6 @@ pub simd fn changed_pixels(before: [u8], after: [u8], noise: u8) -> Int {
 
   var changed = 0, at: Size = 0
   while at + row_size <= before.size {
-    invariant at <= before.size and changed == changes(before, after, noise, at)
-
     rows = min((before.size - at) / row_size, max_rows)
     changed += changed_in_rows(before, after, noise, at, rows)
     at += rows * row_size
@@ -48,10 +46,6 @@ inline fn changed_in_rows(before: [u8], after: [u8], noise: u8, start: Size, row
 
     at = start + row * row_size
     for k in 0..row_size {
-      invariant every i in 0..row_size {
-        columns[i] <= if i < k { row + 1 } else { row }
-      }
-
       invariant columns.sum()
         == changes(before, after, noise, at + k) - changes(before, after, noise, start)
 

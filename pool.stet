@@ -33,6 +33,8 @@ pub unique type Pool {
     and recorded - oldest < slots.size - kept
   claim @filmed.size == @recorded
   claim every slot in @slots { slot.pixels.size == @frame_size }
+
+  // The kept frames are as they were filmed, and in order.
   claim every i in 0..@kept {
     0 <= @slots[i].number < @oldest and @slots[i].pixels == @filmed[@slots[i].number]
   }
@@ -40,6 +42,8 @@ pub unique type Pool {
   claim every j in 0..@kept {
     every i in 0..j { @slots[i].number < @slots[j].number }
   }
+
+  // So are the frames in the ring.
   claim every i in @kept..@slots.size {
     number = @recorded - age(i, @head, @slots.size - @kept)
     if number >= @oldest {
@@ -115,8 +119,7 @@ pub fn Pool.keep(edit self, span: Span) {
   @kept += span.size()
   @oldest = span.end
 
-  prove every i in 0..old @kept { @slots[i].number == (old @slots)[i].number }
-  prove every i in old @kept..@kept { @slots[i].number == span.start + i - old @kept }
+  // The span's frames now follow those that were already kept.
   prove every number in span.start..span.end {
     @slots[old @kept + number - span.start].number == number and @keeps(number)
   }
@@ -139,12 +142,8 @@ pub fn Pool.release(edit self, span: Span) {
   @kept -= size
   @head -= size
 
-  prove every i in 0..start { @slots[i].number == (old @slots)[i].number }
+  // The later frames have closed the gap.
   prove every i in start..@kept { @slots[i].number == (old @slots)[i + size].number }
-  prove every i in 0..start { @keeps((old @slots)[i].number) }
-  prove every i in start + size..old @kept {
-    @slots[i - size].number == (old @slots)[i].number and @keeps((old @slots)[i].number)
-  }
 }
 
 fn Pool.ring_index(self, number: Int) -> Size {
@@ -193,9 +192,5 @@ proof fn needs_a_slot_each(pool: Pool, first: Int, end: Int, low: Int, high: Int
 
   decreases high - low
 
-  if first < end {
-    prove pool.keeps(end - 1)
-    prove low < high and pool.slots[high - 1].number >= end - 1
-    needs_a_slot_each(pool, first, end - 1, low, high - 1)
-  }
+  if first < end { needs_a_slot_each(pool, first, end - 1, low, high - 1) }
 }

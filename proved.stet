@@ -66,8 +66,6 @@ fn act(edit practice: Mirror, actions: [Action]) {
   claim is_at_same_place(practice.playing, old practice.playing)
 
   for action in actions {
-    invariant is_at_same_place(practice.playing, old practice.playing)
-
     match action {
       :record(picture) => _ = record_any(edit practice, picture) catch _ { continue }
       :set_speed(speed) => practice.set_speed(speed)
