@@ -11,3 +11,15 @@
 3. A replay shows every frame of my attempt, in the order that I signed it, at any speed.
 4. The camera always has room for my next attempt and its lead-in. A save that would take that room is refused, and changes nothing.
 5. A frame is never copied, and its handle never shows me some other frame.
+
+## Other rules
+- A single moving frame is an attempt. The first frame never moves, since there's nothing to compare it with.
+- An attempt's frames end with its last movement. The pause that ends it isn't replayed.
+- An attempt that's too long keeps its last `lead_in` + `longest_attempt` frames, and can be replayed and saved like any other.
+- A new attempt doesn't interrupt a replay. The caller chooses when to replay it.
+- A replay that's over keeps its frames until it's stopped or replaced, so it can still be watched again or saved.
+- Side by side, the two first movements come together. The side with less lead-in waits on its first frame, and the shorter side rests on its last.
+- Saving an attempt twice takes room once.
+- A favorite can't be forgotten while it's beside a replay. If it's the attempt that's being replayed, it can, and the replay goes on.
+- If the camera fails, that frame isn't recorded, and doesn't count toward a pause.
+- Settings are fixed when the mirror is made. A new hold time takes a new mirror, which starts with no favorites.

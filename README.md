@@ -1,3 +1,77 @@
 # Delayed Practice Mirror
 
-A frame ring for sign language practice. See SPEC.md and NOTES.md.
+A frame ring for sign language practice. It records small frames into a fixed pool, finds each attempt from the movement in them, and replays it with a little lead-in while the camera keeps recording. A replay can be slowed, and can run beside a saved favorite. It doesn't judge the signing.
+
+## Using it
+Add the package to your program with `stet add PATH/TO/THIS/FOLDER signing/mirror`.
+
+```stet
+import signing/mirror { Mirror, Settings }
+import signing/mirror/camera { Camera, Point, at_rest }
+
+fn main() {
+  // The simulated learner touches their chin, lowers their hand, and waits.
+  var camera = Camera.new(160, 120)
+  camera.pause(30)
+  camera.move_hand(Point { x: 55, y: 48 }, frames: 12)
+  camera.move_hand(at_rest, frames: 12)
+  camera.pause(120)
+
+  var practice = Mirror.new(Settings { width: 160, height: 120, hold: 800ms })
+  while camera.frames_left() > 0 {
+    // The camera writes straight into the pool.
+    match practice.record((edit pixels) => camera.capture(edit pixels)) {
+      :waiting | :signing => {}
+      :too_long(_) => Console.print("That was too long to replay whole.")
+      :finished(attempt) => {
+        practice.replay(attempt, speed: 50, beside: practice.favorites.first())
+        practice.save(attempt) catch refusal { Console.print("{refusal}") }
+      }
+    }
+
+    if practice.next_view() is some(view) and practice.pixels(view.attempt) is some(pixels) {
+      Console.print("Draw frame {view.attempt.number}, which has {pixels.size} pixels.")
+    }
+  }
+}
+```
+
+demo/main.stet is a longer session, which draws the live picture, the replay and a favorite side by side as text. Build and run it with `stet build demo/main.stet -o tmp/demo && tmp/demo`.
+
+| Call | What it does |
+|-|-|
+| `record(capture)` | Lends `capture` a buffer to fill, and says whether that frame finished an attempt. |
+| `replay(attempt, speed, beside)` | Starts a replay at 1 to 100 percent of full speed. `set_speed` and `stop_replay` control it. |
+| `next_view()` | Returns the frames to draw, or none once the replay is over. Call it once for each camera frame, or not at all to pause. |
+| `save(attempt)`, `forget(favorite)` | Add to `favorites`, or remove from it. `room_to_save()` says how many more frames fit. |
+| `pixels(frame)` | Lends a frame's pixels. Handles come from a view, from `live()` or from `attempt.frame(i)`. |
+
+A frame has one byte of brightness for each pixel. To show it as a mirror would, flip it as you draw. The latest attempt, the one that's being replayed and the favorites are *kept*, and only those can be replayed or saved. Use a handle only with the mirror that it came from.
+
+| Setting | Default | |
+|-|-|-|
+| `width`, `height` | | The size of a frame |
+| `frames_per_second` | 30 | The camera's rate. The mirror tells the time by counting frames. |
+| `hold` | 800ms | A pause this long ends an attempt. |
+| `lead_in` | 500ms | How much is replayed from before the first movement |
+| `longest_attempt` | 8s | There's always room for an attempt this long. |
+| `pool_frames` | 1800 | Live recording needs 3 × (`lead_in` + `longest_attempt`) + `hold` + 1 frames, which is 790 by default. The rest is for favorites. |
+| `noise`, `min_movement` | 16, 24 | A frame moves if `min_movement` of its pixels differ from the frame before by more than `noise`. |
+
+The last two have only been tried with the simulated camera. On a real one, a change of light counts as movement, and a very slow hand may not, so watch `practice.movement` as you choose them.
+
+## What's proved
+- An attempt ends exactly when a pause reaches the hold, and never sooner. Times are rounded up to whole frames, and the count of changed pixels is exact.
+- An attempt that's no longer than `longest_attempt` has all of its movement and its lead-in, however full the pool is. A lead-in stops short at the attempt before, or at the first frame.
+- Every frame of a kept attempt is in the pool. A handle finds the pixels that were recorded for it, or nothing. Only `forget` loses a favorite.
+- Each side of a replay begins with its first frame, never skips one or goes back, and doesn't end before its last, whatever is recorded, saved or forgotten meanwhile.
+- Saving a kept attempt is refused exactly when it would leave live recording less than its room, and a refused save changes nothing.
+- `record`, `replay`, `next_view` and `forget` don't allocate. The pool's buffers have a type that can't be copied.
+
+The claims on `record` are proved for the cameras in this package, one of which writes any picture and can fail partway (proved.stet). The count of frames is checked for overflow at run time.
+
+## What's only tested
+How long a slowed replay takes, that it does end, how its two sides line up, which frames a `too_long` attempt begins with, which settings are refused, the handles from `live` and `frame`, and the simulated camera. tests/model.tests compares the mirror with a model that never forgets a frame, and test/hour.stet checks each replayed frame through an hour of practice.
+
+## Speed
+At 160 × 120, recording and replaying a frame takes about 3 µs, most of which is the camera's write, and the default pool takes 35 MB. A frame that ends an attempt takes about 8 µs. At 320 × 240 those are 16 µs and 22 µs. bench/main.stet measures them.
