@@ -66,7 +66,7 @@ The last two have only been tried with the simulated camera. On a real one, a ch
 - Every frame of a kept attempt is in the pool. A handle finds the pixels that were recorded for it, or nothing. Only `forget` loses a favorite.
 - Each side of a replay begins with its first frame, never skips one or goes back, and doesn't end before its last, whatever is recorded, saved or forgotten meanwhile.
 - Saving a kept attempt is refused exactly when it would leave live recording less than its room, and a refused save changes nothing.
-- `record`, `replay`, `next_view` and `forget` don't allocate. The pool's buffers have a type that can't be copied.
+- `record`, `replay`, `next_view` and `forget` don't allocate, apart from what your camera does. The pool's buffers have a type that can't be copied.
 
 The claims on `record` are proved for the cameras in this package, one of which writes any picture and can fail partway (proved.stet). The count of frames is checked for overflow at run time.
 
