@@ -5,9 +5,10 @@ pub module
 
 must only panic explicitly
 
+import cost
 import ./attempt as handles
 import ./detector { Detector, Span, ends_with_hold }
-import ./movement { changed_pixels, changes }
+import ./movement { changed_pixels, changes, comparing_steps }
 import ./pool { Pool }
 import ./replay as playback { Replay }
 import ./settings as setup
@@ -98,6 +99,9 @@ pub unique type Mirror {
   claim @pool.kept <= frames_held(@latest, @playing?.attempt, @favorites)
   claim @saved_frames == frames_in(@favorites) and @saved_frames <= @plan.room_for_favorites()
 
+  // This limits the work of searching them.
+  claim @favorites.size <= @saved_frames
+
   // The ring has all that the next attempt could need.
   claim end_of(@latest) <= @pool.oldest
   claim @pool.oldest <= max(end_of(@latest), @pool.recorded - @plan.clip_size() - @plan.hold)
@@ -114,6 +118,10 @@ pub unique type Mirror {
   claim every pub method {
     @pool.recorded >= old @pool.recorded and @pool.filmed[..old @pool.recorded] == old @pool.filmed
   }
+
+  // No frame is copied. A copy takes a step for every 16 pixels, and this limit doesn't grow with
+  // the size of a frame. proved.stet has the limit for `record`.
+  claim every pub method except [record] { cost.steps() <= @table_steps() }
 
 // Allocates the whole pool.
 pub fn Mirror.new(settings: Settings) -> Mirror fails BadSettings {
@@ -185,6 +193,8 @@ pub fn Mirror.live(self) -> Frame? {
 // Lends a frame's pixels without copying them, or returns none if the frame is no longer in the
 // pool.
 pub fn Mirror.pixels(self, frame: Frame) -> [u8]? {
+  claim never allocates
+  claim cost.steps() <= 100
   claim if result is some(pixels) { pixels == @pool.filmed[frame.number] }
   claim every attempt: Attempt {
     if @is_kept(attempt) and attempt.span.start <= frame.number < attempt.span.end {
@@ -308,11 +318,18 @@ fn is_held(attempt: Attempt, latest: Attempt?, playing: Replay?, favorites: [Att
 fn end_of(latest: Attempt?) -> Int { latest?.span.end else 0 }
 
 fn newest_movement(pool: Pool, noise: u8) -> Int {
+  claim cost.steps() <= comparing_steps(pool.frame_size) + 200
+
   if pool.recorded < 2 { return 0 }
   before = pool.pixels(pool.recorded - 2) else panic("the ring has the last two frames")
   after = pool.pixels(pool.recorded - 1) else panic("the ring has the last two frames")
   changed_pixels(before, after, noise)
 }
+
+// A limit on the work of searching the favorites and rearranging the pool's table.
+internal spec fn Mirror.table_steps(self) -> Int { 20 * @plan.pool_frames + 1000 }
+
+internal spec fn Mirror.frame_size(self) -> Int { @pool.frame_size }
 
 // How many frames the kept attempts have, counting each attempt once.
 spec fn frames_held(latest: Attempt?, replayed: Attempt?, favorites: [Attempt]) -> Int {

@@ -8,9 +8,11 @@
 
 must only panic explicitly
 
+import cost
 import ./detector { Span }
 
-// It's unique so that code that would copy a frame doesn't compile.
+// It's unique, so a slot can't be copied. Its pixels still could be, and it's the limits on
+// `cost.steps()` that rule that out, since they don't grow with the size of a frame.
 unique type Slot { number: Int, pixels: List<u8> }
 
 pub unique type Pool {
@@ -97,6 +99,8 @@ pub fn Pool.pixels(self, number: Int) -> [u8]? {
     0 <= number < @recorded and pixels == @filmed[number] and pixels.size == @frame_size
   }
 
+  claim cost.steps() <= 100
+
   if @oldest <= number < @recorded { return @slots[@ring_index(number)].pixels[..] }
   at = @kept_before(number)
   if at < @kept and @slots[at].number == number { @slots[at].pixels[..] } else { none }
@@ -112,6 +116,8 @@ pub fn Pool.keep(edit self, span: Span) {
   claim every number: Int {
     @keeps(number) == ((old self).keeps(number) or span.start <= number < span.end)
   }
+
+  claim cost.steps() <= 2 * @capacity() + 200
 
   start = @ring_index(span.start) - @kept
   @slots[@kept..].rotate_left(start)
@@ -134,6 +140,8 @@ pub fn Pool.release(edit self, span: Span) {
   claim every number: Int {
     @keeps(number) == ((old self).keeps(number) and not span.start <= number < span.end)
   }
+
+  claim cost.steps() <= 2 * @capacity() + 200
 
   start = @kept_before(span.start)
   size = @kept_before(span.end) - start

@@ -1,6 +1,8 @@
 // This file is only here for its proofs, and the package's users can't import it.
 
+import cost
 import ./mirror { Attempt, Event, Mirror, Speed }
+import ./movement { comparing_steps }
 import ./replay { Replay }
 
 pub data Unplugged {}
@@ -14,6 +16,14 @@ pub fn record_any(edit practice: Mirror, picture: [u8]) -> Event fails Unplugged
   practice.record((edit pixels) => {
     for i in 0..pixels.size { pixels[i] = picture.get(i) else fail Unplugged {} }
   })
+}
+
+// With a camera that does nothing, all of the work is the mirror's own.
+pub fn record_nothing(edit practice: Mirror) {
+  // It compares the frame with the one before, and has no steps left over to copy either.
+  claim cost.steps() <= comparing_steps(practice.frame_size()) + practice.table_steps()
+
+  _ = practice.record((edit _) => {})
 }
 
 // What a caller might do between one view and the next.
