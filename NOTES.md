@@ -15,7 +15,7 @@
 ## Other rules
 - A single moving frame is an attempt. The first frame never moves, since there's nothing to compare it with.
 - An attempt's frames end with its last movement. The pause that ends it isn't replayed.
-- An attempt that's too long keeps its last `lead_in` + `longest_attempt` frames, and can be replayed and saved like any other.
+- An attempt that's too long keeps its last `lead_in` + `longest_attempt` frames, or fewer if they'd reach into the attempt before. It can be replayed and saved like any other.
 - A new attempt doesn't interrupt a replay. The caller chooses when to replay it.
 - A replay that's over keeps its frames until it's stopped or replaced, so it can still be watched again or saved.
 - Side by side, the two first movements come together. The side with less lead-in waits on its first frame, and the shorter side rests on its last.

@@ -7,7 +7,7 @@ must only panic explicitly
 
 import cost
 import ./attempt as handles
-import ./detector { Detector, Span, ends_with_hold }
+import ./detector { Detector, Span, ends_with_hold, is_still }
 import ./movement { changed_pixels, changes, comparing_steps }
 import ./pool { Pool }
 import ./replay as playback { Replay }
@@ -107,12 +107,20 @@ pub unique type Mirror {
   claim @pool.oldest <= max(end_of(@latest), @pool.recorded - @plan.clip_size() - @plan.hold)
   claim if @detector.attempt is some(movement) { end_of(@latest) <= movement.start }
 
+  // No movement goes unreported: any since the latest attempt is part of the one that's under way.
+  claim is_still(@detector.moved, end_of(@latest), @detector.attempt?.start else @detector.seen)
+
   // Only `forget` loses a favorite, and no call changes the settings.
   claim every pub method except [forget] {
     every favorite in old @favorites { @favorites.has(favorite) }
   }
 
   claim every pub method { @plan == old @plan }
+
+  // Nothing but a new frame can end an attempt, or change which is the latest.
+  claim every pub method except [record] {
+    @latest == old @latest and @movement == old @movement and identical(@detector, old @detector)
+  }
 
   // No call changes what a frame showed when it was recorded.
   claim every pub method {
@@ -138,9 +146,14 @@ pub fn Mirror.new(settings: Settings) -> Mirror fails BadSettings {
 // Records one frame. `capture` is lent a buffer from the pool, and has to write all of it. If that
 // fails, its failure is passed on and nothing is recorded.
 pub fn Mirror.record<E>(edit self, capture: fn(edit [u8]) fails E) -> Event fails E {
+  spec clip_size = old @plan.lead_in + old @plan.longest_attempt
+
   claim @favorites == old @favorites and identical(@playing, old @playing)
+  claim @pool.recorded == old @pool.recorded + if succeeds { 1 } else { 0 }
+
+  // A frame that failed doesn't count toward a pause.
   claim if fails {
-    @latest == old @latest and @pool.recorded == old @pool.recorded
+    @latest == old @latest and @movement == old @movement and identical(@detector, old @detector)
   }
 
   // A frame moves if enough of its pixels differ from those of the frame before.
@@ -154,20 +167,40 @@ pub fn Mirror.record<E>(edit self, capture: fn(edit [u8]) fails E) -> Event fail
     (result is :finished(_) | :too_long(_)) == ends_with_hold(@detector.moved, @plan.hold)
   }
 
-  // It has all of its movement, and all the lead-in that no earlier attempt has.
+  // The learner is signing while a pause is shorter than that, and waiting once it's longer.
+  claim if succeeds {
+    pause_start = @pool.recorded - @plan.hold
+    (result is :signing) == (not is_still(@detector.moved, pause_start, @pool.recorded))
+      and (result is :waiting) == is_still(@detector.moved, pause_start - 1, @pool.recorded)
+  }
+
+  claim if succeeds and result is :waiting | :signing { @latest == old @latest }
+
+  // An attempt has all of its movement, and all the lead-in that no earlier attempt has.
   claim if succeeds and result is :finished(attempt) {
     old @detector.attempt is some(movement)
+      and movement.end - movement.start <= @plan.longest_attempt
       and @latest == attempt
       and attempt.span.end == movement.end
       and attempt.span.start + attempt.lead_in == movement.start
       and attempt.lead_in == min(@plan.lead_in, movement.start - end_of(old @latest))
   }
 
+  // One that's too long has as much of its end as fits in a clip, and none of the attempt before.
   claim if succeeds and result is :too_long(attempt) {
     old @detector.attempt is some(movement)
+      and movement.end - movement.start > @plan.longest_attempt
       and @latest == attempt
       and attempt.span.end == movement.end
-      and movement.size() > @plan.longest_attempt
+      and attempt.span.start == max(movement.end - clip_size, end_of(old @latest))
+      and attempt.lead_in == max(movement.start - attempt.span.start, 0)
+  }
+
+  // Either way, no movement since the attempt before is left out, unless the clip is full.
+  claim if succeeds and result is :finished(attempt) | :too_long(attempt) {
+    is_still(@detector.moved, attempt.span.end, @pool.recorded)
+      and (is_still(@detector.moved, end_of(old @latest), attempt.span.start + attempt.lead_in)
+        or (result is :too_long(_) and attempt.span.end - attempt.span.start == clip_size))
   }
 
   @pool.record(capture)
@@ -315,7 +348,11 @@ fn is_held(attempt: Attempt, latest: Attempt?, playing: Replay?, favorites: [Att
 }
 
 // The first frame that a later attempt could have.
-fn end_of(latest: Attempt?) -> Int { latest?.span.end else 0 }
+fn end_of(latest: Attempt?) -> Int {
+  claim result == if latest is some(attempt) { attempt.span.end } else { 0 }
+
+  latest?.span.end else 0
+}
 
 fn newest_movement(pool: Pool, noise: u8) -> Int {
   claim cost.steps() <= comparing_steps(pool.frame_size) + 200
