@@ -20,10 +20,17 @@ pub type Attempt {
 pub Attempt is Equal
 
 // How many frames it has, including the lead-in.
-pub fn Attempt.size(self) -> Int { @span.size() }
+pub fn Attempt.size(self) -> Int {
+  claim result == @span.end - @span.start
+
+  @span.size()
+}
 
 // Returns one of its frames, counting from 0, or none if it has no such frame.
 pub fn Attempt.frame(self, index: Int) -> Frame? {
+  claim (result is not none) == (0 <= index < @span.end - @span.start)
+  claim if result is some(frame) { frame.number == @span.start + index }
+
   if 0 <= index < @size() { Frame { number: @span.start + index } } else { none }
 }
 

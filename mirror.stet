@@ -68,7 +68,7 @@ pub unique type Mirror {
   pub readonly favorites: List<Attempt> = [],
   saved_frames: Size = 0,
 }
-  claim @pool.capacity() == @plan.pool_frames
+  claim @pool.capacity() == @plan.pool_frames and @pool.frame_size == @plan.frame_size
   claim @detector.hold == @plan.hold and @detector.seen == @pool.recorded
 
   // Every frame of a kept attempt is out of the camera's reach, and belongs to no other attempt.
@@ -106,6 +106,9 @@ pub unique type Mirror {
   claim end_of(@latest) <= @pool.oldest
   claim @pool.oldest <= max(end_of(@latest), @pool.recorded - @plan.clip_size() - @plan.hold)
   claim if @detector.attempt is some(movement) { end_of(@latest) <= movement.start }
+
+  // The pause after the latest attempt stays in the ring, so the newest frame is always there.
+  claim if @latest is some(attempt) { attempt.span.end + @plan.hold <= @pool.recorded }
 
   // No movement goes unreported: any since the latest attempt is part of the one that's under way.
   claim is_still(@detector.moved, end_of(@latest), @detector.attempt?.start else @detector.seen)
@@ -220,6 +223,13 @@ pub fn Mirror.record<E>(edit self, capture: fn(edit [u8]) fails E) -> Event fail
 
 // The newest frame, for a live picture.
 pub fn Mirror.live(self) -> Frame? {
+  claim (result is none) == @pool.filmed.is_empty()
+  claim if result is some(frame) {
+    frame.number == @pool.filmed.size - 1
+      and @pixels(frame) is some(pixels)
+      and pixels == @pool.filmed[frame.number]
+  }
+
   if @pool.recorded > 0 { Frame { number: @pool.recorded - 1 } } else { none }
 }
 
@@ -228,7 +238,10 @@ pub fn Mirror.live(self) -> Frame? {
 pub fn Mirror.pixels(self, frame: Frame) -> [u8]? {
   claim never allocates
   claim cost.steps() <= 100
-  claim if result is some(pixels) { pixels == @pool.filmed[frame.number] }
+  claim if result is some(pixels) {
+    pixels == @pool.filmed[frame.number] and pixels.size == @plan.frame_size
+  }
+
   claim every attempt: Attempt {
     if @is_kept(attempt) and attempt.span.start <= frame.number < attempt.span.end {
       result is not none
@@ -355,6 +368,9 @@ fn end_of(latest: Attempt?) -> Int {
 }
 
 fn newest_movement(pool: Pool, noise: u8) -> Int {
+  proved require pool.recorded < 2 or pool.oldest <= pool.recorded - 2
+
+  claim never panics
   claim cost.steps() <= comparing_steps(pool.frame_size) + 200
 
   if pool.recorded < 2 { return 0 }
@@ -367,6 +383,9 @@ fn newest_movement(pool: Pool, noise: u8) -> Int {
 internal spec fn Mirror.table_steps(self) -> Int { 20 * @plan.pool_frames + 1000 }
 
 internal spec fn Mirror.frame_size(self) -> Int { @pool.frame_size }
+
+// Every picture so far, whether or not it's still in the pool.
+internal spec fn Mirror.filmed(self) -> [List<u8>] { @pool.filmed }
 
 // How many frames the kept attempts have, counting each attempt once.
 spec fn frames_held(latest: Attempt?, replayed: Attempt?, favorites: [Attempt]) -> Int {

@@ -13,9 +13,31 @@ pub fn record_any(edit practice: Mirror, picture: [u8]) -> Event fails Unplugged
   // On `record` itself, this would turn away any caller whose camera allocates.
   claim never allocates
 
+  // The mirror never turns a frame away, and what it calls filmed is what the camera wrote.
+  claim fails == (picture.size < practice.frame_size())
+  claim practice.filmed()
+    == if succeeds {
+      (old practice).filmed() + [picture[..practice.frame_size()]]
+    } else {
+      (old practice).filmed()
+    }
+
   practice.record((edit pixels) => {
-    for i in 0..pixels.size { pixels[i] = picture.get(i) else fail Unplugged {} }
+    for i in 0..pixels.size {
+      invariant pixels[..i] == picture[..i] and i <= picture.size
+
+      pixels[i] = picture.get(i) else fail Unplugged {}
+    }
   })
+}
+
+// A caller who goes through a kept attempt's handles sees each picture of it, in order.
+pub proof fn handles_show_the_attempt(practice: Mirror, attempt: Attempt, index: Int) {
+  require practice.is_kept(attempt), 0 <= index < attempt.size()
+
+  claim attempt.frame(index) is some(frame)
+    and practice.pixels(frame) is some(pixels)
+    and pixels == practice.filmed()[attempt.span.start + index]
 }
 
 // With a camera that does nothing, all of the work is the mirror's own.
