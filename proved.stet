@@ -1,9 +1,9 @@
 // This file is only here for its proofs, and the package's users can't import it.
 
 import cost
-import ./mirror { Attempt, Event, Mirror, Speed }
+import ./mirror { Attempt, Event, Mirror, Speed, View }
 import ./movement { comparing_steps }
-import ./replay { Replay }
+import ./replay { Replay, position, replay_length, shows_step }
 
 pub data Unplugged {}
 
@@ -79,8 +79,8 @@ pub fn watch(
       and replay.attempt == attempt
       and replay.beside == favorite
       and if shown.last() is some(last) {
-        last == position(replay, side, replay.step)
-          or last == position(replay, side, replay.step - 1)
+        last == position(attempt, favorite, side, replay.step)
+          or last == position(attempt, favorite, side, replay.step - 1)
       } else {
         replay.step == 0
       }
@@ -94,8 +94,55 @@ pub fn watch(
   (shown, false)
 }
 
+// Starts a replay, and takes a view after each list of actions until it ends. Returns the views.
+pub fn play(
+  edit practice: Mirror,
+  attempt: Attempt,
+  favorite: Attempt?,
+  speed: Speed,
+  ticks: [List<Action>],
+) -> List<View> {
+  spec length = replay_length(attempt, favorite)
+  spec is_steady = every actions in ticks { keeps_speed(actions) }
+
+  // However the speed is changed, it ends, and it's never faster than it was signed.
+  claim if succeeds { min(ticks.size, length) <= result.size <= 100 * length }
+
+  // At a steady speed, it takes 100 / speed times as long, and each frame has its share of that.
+  claim if succeeds and is_steady {
+    result.size == min(ticks.size, (100 * length).ceil_div(speed))
+      and every tick, view in result { shows_step(view, attempt, favorite, tick * speed / 100) }
+  }
+
+  practice.replay(attempt, speed, favorite)
+  var views = List<View>()
+  for done, actions in ticks {
+    invariant views.size == done
+    invariant practice.playing is some(replay)
+      and replay.attempt == attempt
+      and replay.beside == favorite
+      and done <= replay.progress() <= 100 * done
+      and done <= 100 * length
+      and if is_steady {
+        replay.speed == speed
+          and replay.progress() == done * speed
+          and (done - 1) * speed < 100 * length
+      }
+
+    invariant if is_steady {
+      every tick, view in views { shows_step(view, attempt, favorite, tick * speed / 100) }
+    }
+
+    act(edit practice, actions)
+    views.push(practice.next_view() else break)
+  }
+
+  views
+}
+
 fn act(edit practice: Mirror, actions: [Action]) {
   claim is_at_same_place(practice.playing, old practice.playing)
+  claim if keeps_speed(actions) { practice.playing?.speed == old practice.playing?.speed }
 
   for action in actions {
     match action {
@@ -114,11 +161,12 @@ spec fn is_in_order(shown: [Int], side: Attempt) -> Bool {
 }
 
 spec fn is_at_same_place(a: Replay?, b: Replay?) -> Bool {
-  a?.attempt == b?.attempt and a?.beside == b?.beside and a?.step == b?.step
+  a?.attempt == b?.attempt
+    and a?.beside == b?.beside
+    and a?.step == b?.step
+    and a?.percent == b?.percent
 }
 
-// The frame that one side of a replay shows at this step.
-spec fn position(replay: Replay, side: Attempt, step: Int) -> Int {
-  wait = max(replay.attempt.lead_in, replay.beside?.lead_in else 0) - side.lead_in
-  min(side.span.start + max(step - wait, 0), side.span.end - 1)
+spec fn keeps_speed(actions: [Action]) -> Bool {
+  every action in actions { action is not :set_speed(_) }
 }
