@@ -18,7 +18,7 @@
 - An attempt that's too long keeps its last `lead_in` + `longest_attempt` frames, or fewer if they'd reach into the attempt before. It can be replayed and saved like any other.
 - A new attempt doesn't interrupt a replay. The caller chooses when to replay it.
 - A replay that's over keeps its frames until it's stopped or replaced, so it can still be watched again or saved.
-- Side by side, the two first movements come together. The side with less lead-in waits on its first frame, and the shorter side rests on its last.
+- Side by side, the two first movements come together. The side with less lead-in waits on its first frame, and the shorter side rests on its last. An attempt that was too long to keep its first movement lines up by its first frame.
 - Saving an attempt twice takes room once.
 - A favorite can't be forgotten while it's beside a replay. If it's the attempt that's being replayed, it can, and the replay goes on.
 - If the camera fails, that frame isn't recorded, and doesn't count toward a pause.

@@ -3,7 +3,7 @@
 import cost
 import ./mirror { Attempt, Event, Mirror, Speed, View }
 import ./movement { comparing_steps }
-import ./replay { Replay, position, replay_length, shows_step }
+import ./replay { Replay, first_movement, position, replay_length, shows_step }
 
 pub data Unplugged {}
 
@@ -114,6 +114,14 @@ pub fn play(
       and every tick, view in result { shows_step(view, attempt, favorite, tick * speed / 100) }
   }
 
+  // Side by side, neither gets ahead of the other, and one view has both first movements.
+  claim if succeeds and favorite is some(saved) {
+    (every view in result { is_lined_up(view, attempt, saved) })
+      and if result.size < ticks.size {
+        any view in result { has_first_movements(view, attempt, saved) }
+      }
+  }
+
   practice.replay(attempt, speed, favorite)
   var views = List<View>()
   for done, actions in ticks {
@@ -131,6 +139,13 @@ pub fn play(
 
     invariant if is_steady {
       every tick, view in views { shows_step(view, attempt, favorite, tick * speed / 100) }
+    }
+
+    invariant if favorite is some(saved) {
+      (every view in views { is_lined_up(view, attempt, saved) })
+        and if (practice.playing?.step else 0) > max(attempt.lead_in, saved.lead_in) {
+          any view in views { has_first_movements(view, attempt, saved) }
+        }
     }
 
     act(edit practice, actions)
@@ -158,6 +173,23 @@ spec fn is_in_order(shown: [Int], side: Attempt) -> Bool {
   (shown.is_empty() or shown[0] == side.span.start)
     and (every number in shown { number < side.span.end })
     and every i in 1..shown.size { shown[i] == shown[i - 1] or shown[i] == shown[i - 1] + 1 }
+}
+
+// Both sides are equally far from their first movements, unless the one that's ahead is waiting on
+// its first frame, or the one that's behind is resting on its last.
+spec fn is_lined_up(view: View, attempt: Attempt, favorite: Attempt) -> Bool {
+  left = view.attempt.number
+  right = view.favorite?.number else return false
+  lead = (left - first_movement(attempt)) - (right - first_movement(favorite))
+  lead == 0
+    or (lead > 0 and (left == attempt.span.start or right == favorite.span.end - 1))
+    or (lead < 0 and (right == favorite.span.start or left == attempt.span.end - 1))
+}
+
+spec fn has_first_movements(view: View, attempt: Attempt, favorite: Attempt) -> Bool {
+  view.attempt.number == first_movement(attempt)
+    and view.favorite is some(frame)
+    and frame.number == first_movement(favorite)
 }
 
 spec fn is_at_same_place(a: Replay?, b: Replay?) -> Bool {

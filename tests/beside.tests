@@ -37,6 +37,14 @@ test "both sides are slowed together" {
   expect watch(edit practice) == ([4, 4, 5, 5, 6, 6, 7, 7], [0, 0, 1, 1, 2, 2, 2, 2])
 }
 
+test "an attempt that has lost its first movement lines up by its first frame" {
+  var practice = Mirror.new(small)
+  (favorite, attempt) = favorite_and_attempt(edit practice, "..x...", "xxxxxxxxx...")
+  practice.replay(attempt, beside: favorite)
+  expect watch(edit practice)
+    == ([7, 7, 7, 8, 9, 10, 11, 12, 13, 14], [0, 1, 2, 2, 2, 2, 2, 2, 2, 2])
+}
+
 test "only a favorite can go beside an attempt" {
   var practice = Mirror.new(small)
   (favorite, attempt) = favorite_and_attempt(edit practice, "..x...", "x...")
