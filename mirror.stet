@@ -10,7 +10,7 @@ import ./attempt as handles
 import ./detector { Detector, Span, ends_with_hold, is_still }
 import ./movement { changed_pixels, changes, comparing_steps }
 import ./pool { Pool }
-import ./replay as playback { Replay }
+import ./replay as playback { Replay, replay_length }
 import ./settings as setup
 
 pub type Attempt = handles.Attempt
@@ -119,6 +119,14 @@ pub unique type Mirror {
   }
 
   claim every pub method { @plan == old @plan }
+
+  // Only `save` adds one.
+  claim every pub method except [save, forget] { @favorites == old @favorites }
+
+  // A replay keeps its frames, even once it's over, until it's stopped or replaced.
+  claim every pub method except [replay, stop_replay] {
+    @playing?.attempt == old @playing?.attempt and @playing?.beside == old @playing?.beside
+  }
 
   // Nothing but a new frame can end an attempt, or change which is the latest.
   claim every pub method except [record] {
@@ -264,6 +272,17 @@ pub fn Mirror.is_kept(self, attempt: Attempt) -> Bool {
 pub fn Mirror.replay(edit self, attempt: Attempt, speed: Speed = 100, beside: Attempt? = none)
     fails Refusal {
   claim never allocates
+  claim fails
+    == (not (old self).is_kept(attempt)
+      or (beside is some(favorite) and not (old @favorites).has(favorite)))
+  claim if fails { identical(self, old self) }
+  claim if succeeds {
+    @playing is some(replay)
+      and replay.attempt == attempt
+      and replay.beside == beside
+      and replay.speed == speed
+      and replay.progress() == 0
+  }
 
   if not @is_kept(attempt) { fail :not_kept }
   if beside is some(favorite) and not @favorites.has(favorite) { fail :not_a_favorite }
@@ -276,6 +295,8 @@ pub fn Mirror.replaying(self) -> Attempt? { @playing?.attempt }
 // each frame that the camera takes. To pause, don't call it.
 pub fn Mirror.next_view(edit self) -> View? {
   claim never allocates
+  claim (result is not none)
+    == (old @playing is some(replay) and replay.step < replay_length(replay.attempt, replay.beside))
   claim if result is some(view) {
     @pixels(view.attempt) is not none
       and if view.favorite is some(frame) { @pixels(frame) is not none }
@@ -287,18 +308,27 @@ pub fn Mirror.next_view(edit self) -> View? {
 
 // Changes the speed of the replay, if there is one, from where it has got to.
 pub fn Mirror.set_speed(edit self, speed: Speed) {
+  claim if old @playing is some(before) {
+    @playing is some(replay) and replay.speed == speed and replay.progress() == before.progress()
+  }
+
   if edit @playing is some(replay) { replay.speed = speed }
 }
 
-pub fn Mirror.stop_replay(edit self) { @set_replay(none) }
+pub fn Mirror.stop_replay(edit self) {
+  claim @playing is none
+
+  @set_replay(none)
+}
 
 // Keeps an attempt until it's forgotten. Saving it a second time does nothing.
 pub fn Mirror.save(edit self, attempt: Attempt) fails Refusal {
   spec is_new = not (old @favorites).has(attempt)
   spec frames_left = old @plan.pool_frames - frames_in(old @favorites) - attempt.size()
-  spec frames_needed = 3 * (old @plan.lead_in + old @plan.longest_attempt) + old @plan.hold + 1
+  spec frames_needed = (old self).frames_needed()
 
   claim fails == (not (old self).is_kept(attempt) or (is_new and frames_left < frames_needed))
+  claim if fails :no_room(short) { short == frames_needed - frames_left }
   claim if succeeds and is_new {
     @favorites == old @favorites + [attempt]
   } else {
@@ -314,7 +344,11 @@ pub fn Mirror.save(edit self, attempt: Attempt) fails Refusal {
 }
 
 // How many more frames can be saved.
-pub fn Mirror.room_to_save(self) -> Int { @plan.room_for_favorites() - @saved_frames }
+pub fn Mirror.room_to_save(self) -> Int {
+  claim result >= 0 and result == @plan.pool_frames - frames_in(@favorites) - @frames_needed()
+
+  @plan.room_for_favorites() - @saved_frames
+}
 
 // Gives a favorite's room back. If it's the latest attempt, or is being replayed, it's still kept
 // as that.
@@ -377,6 +411,11 @@ fn newest_movement(pool: Pool, noise: u8) -> Int {
   before = pool.pixels(pool.recorded - 2) else panic("the ring has the last two frames")
   after = pool.pixels(pool.recorded - 1) else panic("the ring has the last two frames")
   changed_pixels(before, after, noise)
+}
+
+// Live recording's room, written apart from the code that works it out.
+spec fn Mirror.frames_needed(self) -> Int {
+  3 * (@plan.lead_in + @plan.longest_attempt) + @plan.hold + 1
 }
 
 // A limit on the work of searching the favorites and rearranging the pool's table.
