@@ -144,7 +144,9 @@ pub unique type Mirror {
 
 // Allocates the whole pool.
 pub fn Mirror.new(settings: Settings) -> Mirror fails BadSettings {
+  claim succeeds == settings.are_usable()
   claim if succeeds { result.plan.follows(settings) }
+  claim if succeeds { result.pool.recorded == 0 and result.favorites.is_empty() }
 
   plan = settings.plan()
   Mirror {

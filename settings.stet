@@ -54,6 +54,7 @@ internal data Plan {
     and 3 * (lead_in + longest_attempt) + hold + 1 <= pool_frames
 
 internal fn Settings.plan(self) -> Plan fails BadSettings {
+  claim succeeds == @are_usable()
   claim if succeeds { result.follows(self) }
 
   if @width < 1 { fail :out_of_range("width") }
@@ -100,6 +101,27 @@ inline fn live_frames(clip_size: i128, hold: i128) -> i128 { 3 * clip_size + hol
 
 inline fn frames_in(time: Duration, frames_per_second: Int) -> i128 {
   (i128(time.micros()) * frames_per_second + 999_999).floor_div(1_000_000)
+}
+
+// The settings that have to be accepted, and the only ones that are.
+internal spec fn Settings.are_usable(self) -> Bool {
+  pixels = @width * @height
+  rate = @frames_per_second
+  clip_size = whole_frames(@lead_in, rate) + whole_frames(@longest_attempt, rate)
+  @width >= 1
+    and @height >= 1
+    and rate >= 1
+    and @hold > 0s
+    and @lead_in >= 0s
+    and @longest_attempt > 0s
+    and @noise < 255
+    and 1 <= @min_movement <= pixels
+    and @pool_frames >= 3 * clip_size + whole_frames(@hold, rate) + 1
+    and pixels * @pool_frames <= 1 << 56
+}
+
+spec fn whole_frames(time: Duration, frames_per_second: Int) -> Int {
+  (time.micros() * frames_per_second).ceil_div(1_000_000)
 }
 
 // Times are rounded up, so a pause of `hold` frames is never shorter than the hold that was chosen.
