@@ -63,9 +63,7 @@ pub fn watch(
 ) -> (List<Int>, Bool) {
   spec side = if is_favorite_side { favorite else attempt } else { attempt }
 
-  claim fails
-    == (not (old practice).is_kept(attempt)
-      or (favorite is some(saved) and not (old practice).favorites.has(saved)))
+  claim succeeds == can_replay(old practice, attempt, favorite)
 
   // It begins with the first frame, never skips one or goes back, and only ends after the last.
   claim if succeeds { is_in_order(result.0, side) }
@@ -104,6 +102,8 @@ pub fn play(
 ) -> List<View> {
   spec length = replay_length(attempt, favorite)
   spec is_steady = every actions in ticks { keeps_speed(actions) }
+
+  claim succeeds == can_replay(old practice, attempt, favorite)
 
   // However the speed is changed, it ends, and it's never faster than it was signed.
   claim if succeeds { min(ticks.size, length) <= result.size <= 100 * length }
@@ -167,6 +167,10 @@ fn act(edit practice: Mirror, actions: [Action]) {
       :forget(attempt) => practice.forget(attempt) catch _ {}
     }
   }
+}
+
+spec fn can_replay(practice: Mirror, attempt: Attempt, favorite: Attempt?) -> Bool {
+  practice.is_kept(attempt) and if favorite is some(saved) { practice.favorites.has(saved) }
 }
 
 spec fn is_in_order(shown: [Int], side: Attempt) -> Bool {
