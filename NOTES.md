@@ -4,6 +4,7 @@
 - **How much room is "too little"?** SPEC.md doesn't say. Live recording keeps room for the longest attempt with its lead-in and its closing pause, for the latest attempt, and for one replay. Favorites may have all the rest.
 - **What if an attempt outlasts its room?** A fixed pool can't keep all of it, and a short pause mustn't split it. It stays one attempt, its end is kept, and it's reported as too long.
 - **Should favorites outlast the program?** SPEC.md speaks of them as frames in the pool, so they're kept in memory only.
+- **Does rule 5 reach across mirrors?** A handle is just a frame's number, so given to another mirror it can find one of that mirror's frames. That's taken to be the caller's mistake, and isn't checked.
 
 ## Rules that must always hold
 1. If I pause for less than the hold time, it's still one attempt. If I pause for that long, the attempt is over.

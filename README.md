@@ -61,17 +61,26 @@ A frame has one byte of brightness for each pixel. To show it as a mirror would,
 The last two have only been tried with the simulated camera. On a real one, a change of light counts as movement, and a very slow hand may not, so watch `practice.movement` as you choose them.
 
 ## What's proved
-- An attempt ends exactly when a pause reaches the hold, and never sooner. Times are rounded up to whole frames, and the count of changed pixels is exact.
-- An attempt that's no longer than `longest_attempt` has all of its movement and its lead-in, however full the pool is. A lead-in stops short at the attempt before, or at the first frame.
-- Every frame of a kept attempt is in the pool. A handle finds the pixels that were recorded for it, or nothing. Only `forget` loses a favorite.
+- An attempt ends exactly when a pause reaches the hold, and never sooner. `record` answers `signing` from a movement until then, and otherwise `waiting`. Only an attempt's end changes `latest`. Times are rounded up to whole frames, and the count of changed pixels is exact.
+- An attempt that's no longer than `longest_attempt` has all of its movement and its lead-in, however full the pool is. A longer one is `too_long`, and has its last `lead_in` + `longest_attempt` frames. Either stops short at the attempt before, or at the first frame.
+- A frame is recorded unless the camera fails, and a failed one doesn't count toward a pause.
+- A handle finds the picture that the camera wrote for it, or nothing. `live()` always finds the newest picture, and `attempt.frame(i)` always finds that picture of a kept attempt. Only `forget` loses a favorite, and a replay keeps its frames until it's stopped or replaced.
 - Each side of a replay begins with its first frame, never skips one or goes back, and doesn't end before its last, whatever is recorded, saved or forgotten meanwhile.
-- Saving a kept attempt is refused exactly when it would leave live recording less than its room, and a refused save changes nothing.
-- `record`, `replay`, `next_view` and `forget` don't allocate, apart from what your camera does. The pool's buffers have a type that can't be copied.
+- A replay ends, however its speed is changed. At a steady speed its frames are evenly paced, and it takes 100 / `speed` times as many views as at full speed, rounded up.
+- Side by side, one view has both first movements. The sides stay in step, except while one waits on its first frame or rests on its last.
+- Saving a kept attempt is refused exactly when it would leave live recording less than its room, and `room_to_save()` and `no_room` give exact counts. A refused `save`, `replay` or `forget` changes nothing.
+- Settings are refused exactly when one is out of range, or the pool is too small for live recording or too large to address.
+- No frame is copied by `pixels`, or by any call that changes the mirror. Copying takes steps in proportion to a frame's size, and these calls have limits on their steps that don't grow with it. The limit for `record` grows just enough to compare two frames.
+- `record`, `replay`, `next_view`, `pixels` and `forget` don't allocate, apart from what your camera does.
 
-The claims on `record` are proved for the cameras in this package, one of which writes any picture and can fail partway (proved.stet). The count of frames is checked for overflow at run time.
+### Where the proofs stop
+- The claims on `record` are proved for the cameras in this package, one of which writes any picture and can fail partway (proved.stet). Its limit on steps is proved for a camera that does nothing, so what yours copies is up to you.
+- Steps are counted by Stet's model, in which copying 16 bytes is one step. The limits wouldn't notice a copy of a fixed number of pixels. `live`, `is_kept`, `replaying` and `room_to_save` have no limit, but they can't store or return pixels.
+- Nothing checks that a handle came from this mirror, or that your camera filled the whole buffer.
+- The counts of frames, recorded and replayed, are checked for overflow at run time.
 
 ## What's only tested
-How long a slowed replay takes, that it does end, how its two sides line up, which frames a `too_long` attempt begins with, which settings are refused, the handles from `live` and `frame`, and the simulated camera. tests/model.tests compares the mirror with a model that never forgets a frame, and test/hour.stet checks each replayed frame through an hour of practice.
+Which reason a refusal gives, the order of the favorites after one is forgotten, and the simulated camera. tests/model.tests compares the mirror with a model that never forgets a frame, and test/hour.stet checks each replayed frame through an hour of practice.
 
 ## Speed
 At 160 × 120, recording and replaying a frame takes about 3 µs, most of which is the camera's write, and the default pool takes 35 MB. A frame that ends an attempt takes about 8 µs. At 320 × 240 those are 16 µs and 22 µs. bench/main.stet measures them.
