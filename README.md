@@ -70,12 +70,12 @@ The last two have only been tried with the simulated camera. On a real one, a ch
 - Side by side, one view has both first movements. The sides stay in step, except while one waits on its first frame or rests on its last.
 - Saving a kept attempt is refused exactly when it would leave live recording less than its room, and `room_to_save()` and `no_room` give exact counts. A refused `save`, `replay` or `forget` changes nothing.
 - Settings are refused exactly when one is out of range, or the pool is too small for live recording or too large to address.
-- No frame is copied by `pixels`, or by any call that changes the mirror. Copying takes steps in proportion to a frame's size, and these calls have limits on their steps that don't grow with it. The limit for `record` grows just enough to compare two frames.
+- No call that changes the mirror copies a frame that's in the pool. Only `record` so much as touches a pixel. It lends one buffer to the camera, and otherwise reads pixels only to count the changes.
 - `record`, `replay`, `next_view`, `pixels` and `forget` don't allocate, apart from what your camera does.
 
 ### Where the proofs stop
-- The claims on `record` are proved for the cameras in this package, one of which writes any picture and can fail partway (proved.stet). Its limit on steps is proved for a camera that does nothing, so what yours copies is up to you.
-- Steps are counted by Stet's model, in which copying 16 bytes is one step. The limits wouldn't notice a copy of a fixed number of pixels. `live`, `is_kept`, `replaying` and `room_to_save` have no limit, but they can't store or return pixels.
+- The claims on `record` are proved for the cameras in this package, one of which writes any picture and can fail partway (proved.stet). What your camera copies is up to you.
+- The claims against copying take it that `fill` and `lend`, in slot.stet, are the only ways to the pixels. While the camera has its buffer, they rule out a copy into new memory, but not one into memory that was set aside earlier. They leave out `live`, `is_kept`, `replaying` and `room_to_save`, which can't store or return pixels.
 - Nothing checks that a handle came from this mirror, or that your camera filled the whole buffer.
 - The counts of frames, recorded and replayed, are checked for overflow at run time.
 

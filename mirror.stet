@@ -5,13 +5,13 @@ pub module
 
 must only panic explicitly
 
-import cost
 import ./attempt as handles
 import ./detector { Detector, Span, ends_with_hold, is_still }
-import ./movement { changed_pixels, changes, comparing_steps }
+import ./movement { changed_pixels, changes }
 import ./pool { Pool }
 import ./replay as playback { Replay, replay_length }
 import ./settings as setup
+import ./slot { Slot }
 
 pub type Attempt = handles.Attempt
 pub type BadSettings = setup.BadSettings
@@ -99,9 +99,6 @@ pub unique type Mirror {
   claim @pool.kept <= frames_held(@latest, @playing?.attempt, @favorites)
   claim @saved_frames == frames_in(@favorites) and @saved_frames <= @plan.room_for_favorites()
 
-  // This limits the work of searching them.
-  claim @favorites.size <= @saved_frames
-
   // The ring has all that the next attempt could need.
   claim end_of(@latest) <= @pool.oldest
   claim @pool.oldest <= max(end_of(@latest), @pool.recorded - @plan.clip_size() - @plan.hold)
@@ -138,9 +135,8 @@ pub unique type Mirror {
     @pool.recorded >= old @pool.recorded and @pool.filmed[..old @pool.recorded] == old @pool.filmed
   }
 
-  // No frame is copied. A copy takes a step for every 16 pixels, and this limit doesn't grow with
-  // the size of a frame. proved.stet has the limit for `record`.
-  claim every pub method except [record] { cost.steps() <= @table_steps() }
+  // No frame is copied, since these calls never so much as see a pixel.
+  claim every pub method except [record] { Slot.lend never called and Slot.fill never called }
 
 // Allocates the whole pool.
 pub fn Mirror.new(settings: Settings) -> Mirror fails BadSettings {
@@ -160,6 +156,9 @@ pub fn Mirror.new(settings: Settings) -> Mirror fails BadSettings {
 // fails, its failure is passed on and nothing is recorded.
 pub fn Mirror.record<E>(edit self, capture: fn(edit [u8]) fails E) -> Event fails E {
   spec clip_size = old @plan.lead_in + old @plan.longest_attempt
+
+  // No frame is copied. Pixels are only read by `newest_movement`, which has nowhere to put them.
+  claim never uses Slot.lend except [capture, newest_movement]
 
   claim @favorites == old @favorites and identical(@playing, old @playing)
   claim @pool.recorded == old @pool.recorded + if succeeds { 1 } else { 0 }
@@ -247,7 +246,6 @@ pub fn Mirror.live(self) -> Frame? {
 // pool.
 pub fn Mirror.pixels(self, frame: Frame) -> [u8]? {
   claim never allocates
-  claim cost.steps() <= 100
   claim if result is some(pixels) {
     pixels == @pool.filmed[frame.number] and pixels.size == @plan.frame_size
   }
@@ -407,7 +405,7 @@ fn newest_movement(pool: Pool, noise: u8) -> Int {
   proved require pool.recorded < 2 or pool.oldest <= pool.recorded - 2
 
   claim never panics
-  claim cost.steps() <= comparing_steps(pool.frame_size) + 200
+  claim never allocates
 
   if pool.recorded < 2 { return 0 }
   before = pool.pixels(pool.recorded - 2) else panic("the ring has the last two frames")
@@ -419,9 +417,6 @@ fn newest_movement(pool: Pool, noise: u8) -> Int {
 spec fn Mirror.frames_needed(self) -> Int {
   3 * (@plan.lead_in + @plan.longest_attempt) + @plan.hold + 1
 }
-
-// A limit on the work of searching the favorites and rearranging the pool's table.
-internal spec fn Mirror.table_steps(self) -> Int { 20 * @plan.pool_frames + 1000 }
 
 internal spec fn Mirror.frame_size(self) -> Int { @pool.frame_size }
 

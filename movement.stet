@@ -3,8 +3,6 @@
 
 must only panic explicitly
 
-import cost
-
 // A row is compared in one go, with a byte for each column's count.
 const row_size = 64
 const max_rows = 255
@@ -15,7 +13,6 @@ pub simd fn changed_pixels(before: [u8], after: [u8], noise: u8) -> Int {
   require before.size == after.size
 
   claim result == changes(before, after, noise, before.size)
-  claim cost.steps() <= comparing_steps(before.size)
 
   var changed = 0, at: Size = 0
   while at + row_size <= before.size {
@@ -78,7 +75,3 @@ pub spec fn changes(before: [u8], after: [u8], noise: u8, size: Int) -> Int {
   changes(before, after, noise, size - 1)
     + Int((Int(before[size - 1]) - Int(after[size - 1])).abs() > noise)
 }
-
-// Comparing takes just over a step for each pixel. This limit has to stay tight, so that it has no
-// room for the sixteenth of a step that copying a pixel would add.
-pub spec fn comparing_steps(size: Int) -> Int { size + size / 32 + 200 }

@@ -8,12 +8,8 @@
 
 must only panic explicitly
 
-import cost
 import ./detector { Span }
-
-// It's unique, so a slot can't be copied. Its pixels still could be, and it's the limits on
-// `cost.steps()` that rule that out, since they don't grow with the size of a frame.
-unique type Slot { number: Int, pixels: List<u8> }
+import ./slot { Slot }
 
 pub unique type Pool {
   pub readonly frame_size: Size,
@@ -34,11 +30,11 @@ pub unique type Pool {
     and 0 <= oldest <= recorded
     and recorded - oldest < slots.size - kept
   claim @filmed.size == @recorded
-  claim every slot in @slots { slot.pixels.size == @frame_size }
+  claim every slot in @slots { slot.picture().size == @frame_size }
 
   // The kept frames are as they were filmed, and in order.
   claim every i in 0..@kept {
-    0 <= @slots[i].number < @oldest and @slots[i].pixels == @filmed[@slots[i].number]
+    0 <= @slots[i].number < @oldest and @slots[i].picture() == @filmed[@slots[i].number]
   }
 
   claim every j in 0..@kept {
@@ -49,7 +45,7 @@ pub unique type Pool {
   claim every i in @kept..@slots.size {
     number = @recorded - age(i, @head, @slots.size - @kept)
     if number >= @oldest {
-      @slots[i].number == number and @slots[i].pixels == @filmed[number]
+      @slots[i].number == number and @slots[i].picture() == @filmed[number]
     }
   }
 
@@ -59,13 +55,7 @@ pub fn Pool.new(capacity: Size, frame_size: Size) -> Pool {
   claim result.capacity() == capacity and result.frame_size == frame_size
   claim result.kept == 0 and result.recorded == 0
 
-  Pool {
-    frame_size,
-    slots: List.filled_by(capacity, _ => Slot {
-      number: 0,
-      pixels: List.filled(frame_size, u8(0)),
-    }),
-  }
+  Pool { frame_size, slots: List.filled_by(capacity, _ => Slot.new(frame_size)) }
 }
 
 pub fn Pool.capacity(self) -> Size { @slots.size }
@@ -84,9 +74,8 @@ pub fn Pool.record<E>(edit self, fill: fn(edit [u8]) fails E) fails E {
     @filmed == old @filmed and @oldest == old @oldest
   }
 
-  fill(edit @slots[@head].pixels[..])
-  @slots[@head].number = @recorded
-  @filmed = proof_only(@filmed + [@slots[@head].pixels])
+  @slots[@head].fill(@recorded, fill)
+  @filmed = proof_only(@filmed + [@slots[@head].picture()])
   @head = if @head + 1 < @slots.size { @head + 1 } else { @kept }
   @recorded += 1
   @oldest = max(@oldest, @recorded - (@slots.size - @kept - 1))
@@ -99,11 +88,9 @@ pub fn Pool.pixels(self, number: Int) -> [u8]? {
     0 <= number < @recorded and pixels == @filmed[number] and pixels.size == @frame_size
   }
 
-  claim cost.steps() <= 100
-
-  if @oldest <= number < @recorded { return @slots[@ring_index(number)].pixels[..] }
+  if @oldest <= number < @recorded { return @slots[@ring_index(number)].lend() }
   at = @kept_before(number)
-  if at < @kept and @slots[at].number == number { @slots[at].pixels[..] } else { none }
+  if at < @kept and @slots[at].number == number { @slots[at].lend() } else { none }
 }
 
 // Takes some frames out of the ring, so that they aren't recorded over. The ring forgets the frames
@@ -116,8 +103,6 @@ pub fn Pool.keep(edit self, span: Span) {
   claim every number: Int {
     @keeps(number) == ((old self).keeps(number) or span.start <= number < span.end)
   }
-
-  claim cost.steps() <= 2 * @capacity() + 200
 
   start = @ring_index(span.start) - @kept
   @slots[@kept..].rotate_left(start)
@@ -140,8 +125,6 @@ pub fn Pool.release(edit self, span: Span) {
   claim every number: Int {
     @keeps(number) == ((old self).keeps(number) and not span.start <= number < span.end)
   }
-
-  claim cost.steps() <= 2 * @capacity() + 200
 
   start = @kept_before(span.start)
   size = @kept_before(span.end) - start

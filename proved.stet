@@ -1,9 +1,8 @@
 // This file is only here for its proofs, and the package's users can't import it.
 
-import cost
 import ./mirror { Attempt, Event, Mirror, Speed, View }
-import ./movement { comparing_steps }
 import ./replay { Replay, first_movement, position, replay_length, shows_step }
+import ./slot { Slot }
 
 pub data Unplugged {}
 
@@ -12,6 +11,9 @@ pub data Unplugged {}
 pub fn record_any(edit practice: Mirror, picture: [u8]) -> Event fails Unplugged {
   // On `record` itself, this would turn away any caller whose camera allocates.
   claim never allocates
+
+  // The camera is lent one of the pool's buffers, and no other is written.
+  claim Slot.fill.calls.size == 1
 
   // The mirror never turns a frame away, and what it calls filmed is what the camera wrote.
   claim fails == (picture.size < practice.frame_size())
@@ -38,14 +40,6 @@ pub proof fn handles_show_the_attempt(practice: Mirror, attempt: Attempt, index:
   claim attempt.frame(index) is some(frame)
     and practice.pixels(frame) is some(pixels)
     and pixels == practice.filmed()[attempt.span.start + index]
-}
-
-// With a camera that does nothing, all of the work is the mirror's own.
-pub fn record_nothing(edit practice: Mirror) {
-  // It compares the frame with the one before, and has no steps left over to copy either.
-  claim cost.steps() <= comparing_steps(practice.frame_size()) + practice.table_steps()
-
-  _ = practice.record((edit _) => {})
 }
 
 // What a caller might do between one view and the next.
