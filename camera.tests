@@ -4,7 +4,8 @@ const chin = Point { x: 55, y: 48 }
 
 // Films the whole script with the usual settings, in which the hold is 24 frames.
 fn attempts(edit camera: Camera) -> List<Attempt> {
-  var practice = Mirror.new(Settings { width: 80, height: 60 }), found = List<Attempt>()
+  var practice = Mirror.new(Settings { width: camera.width, height: camera.height })
+  var found = List<Attempt>()
   while camera.frames_left() > 0 {
     if practice.record((edit pixels) => camera.capture(edit pixels)) is :finished(attempt) {
       found.push(attempt)
@@ -30,6 +31,32 @@ test "a sign is found where the script put it, and only a pause of the hold spli
   camera.pause(24)
   found = attempts(edit camera).map(attempt => (attempt.frame(0)?.number else -1, attempt.size()))
   expect found == if pause == 23 { [(5, 58)] } else { [(5, 25), (39, 25)] }
+}
+
+test "slowing down doesn't split a sign, even with a short pause after it" {
+  (width, height) = each((80, 60), (160, 120))
+  slow_frames = each(30, 60, 90)
+  var camera = Camera.new(width, height)
+  camera.pause(20)
+  camera.move_hand(Point { x: 55, y: 58 }, 12)
+  camera.move_hand(chin, slow_frames)
+  camera.pause(each(0, 10))
+  camera.move_hand(at_rest, 12)
+  end = camera.frames_left()
+  camera.pause(24)
+  expect attempts(edit camera).map(attempt => attempt.size()) == [end - 5]
+}
+
+test "a sign that's slow from start to finish is found" {
+  var camera = Camera.new(80, 60)
+  camera.pause(20)
+  camera.move_hand(chin, 60)
+  camera.pause(24)
+
+  // The hand moves in frames 20 to 79. It takes two of them to change enough pixels.
+  expect attempts(edit camera) is [attempt]
+    and attempt.span.start + attempt.lead_in <= 21
+    and 79 <= attempt.span.end <= 80
 }
 
 test "any picture is written in full, whatever the buffer held" (width: u8, height: u8, to: Point) {
