@@ -110,6 +110,9 @@ pub unique type Mirror {
   // No movement goes unreported: any since the latest attempt is part of the one that's under way.
   claim is_still(@detector.moved, end_of(@latest), @detector.attempt?.start else @detector.seen)
 
+  // Small changes don't add up unseen during a pause.
+  claim if @detector.attempt is some(movement) { @stays_put(movement.end - 1) }
+
   // Only `forget` loses a favorite, and no call changes the settings.
   claim every pub method except [forget] {
     every favorite in old @favorites { @favorites.has(favorite) }
@@ -179,7 +182,17 @@ pub fn Mirror.record<E>(edit self, capture: fn(edit [u8]) fails E) -> Event fail
     (result is :finished(_) | :too_long(_)) == ends_with_hold(@detector.moved, @plan.hold)
   }
 
-  // The learner is signing while a pause is shorter than that, and waiting once it's longer.
+  // That pause is a real one, however slow the hand: all of it looks like the attempt's last frame.
+  claim if succeeds and result is :finished(attempt) | :too_long(attempt) {
+    @stays_put(attempt.span.end - 1)
+  }
+
+  // Nor is a slow hand missed: if it's waiting, the picture is as it was a hold ago.
+  claim if succeeds and result is :waiting {
+    @looks_like(max(old @pool.recorded - @plan.hold, 0), old @pool.recorded)
+  }
+
+  // The learner is signing while a pause is shorter than the hold, and waiting once it's longer.
   claim if succeeds {
     pause_start = @pool.recorded - @plan.hold
     (result is :signing) == (not is_still(@detector.moved, pause_start, @pool.recorded))
@@ -418,6 +431,16 @@ spec fn Mirror.frames_needed(self) -> Int {
   3 * (@plan.lead_in + @plan.longest_attempt) + @plan.hold + 1
 }
 
+// Whether too few pixels differ between two frames to count as movement.
+spec fn Mirror.looks_like(self, earlier: Int, later: Int) -> Bool {
+  changes_between(@pool.filmed, earlier, later, @plan.noise) < @plan.min_movement
+}
+
+// Whether every frame after this one looks like it.
+spec fn Mirror.stays_put(self, since: Int) -> Bool {
+  every later in since + 1..@pool.recorded { @looks_like(since, later) }
+}
+
 internal spec fn Mirror.frame_size(self) -> Int { @pool.frame_size }
 
 // Every picture so far, whether or not it's still in the pool.
@@ -446,4 +469,9 @@ spec fn last_changes(frames: [List<u8>], noise: u8) -> Int {
   if frames.size < 2 { return 0 }
   newest = frames[frames.size - 1]
   changes(frames[frames.size - 2], newest, noise, newest.size)
+}
+
+spec fn changes_between(frames: [List<u8>], earlier: Int, later: Int, noise: u8) -> Int {
+  if not 0 <= earlier < later < frames.size { return 0 }
+  changes(frames[earlier], frames[later], noise, frames[later].size)
 }
