@@ -7,7 +7,7 @@
 - **Does rule 5 reach across mirrors?** A handle is just a frame's number, so given to another mirror it can find one of that mirror's frames. That's taken to be the caller's mistake, and isn't checked.
 
 ## Rules that must always hold
-1. If I pause for less than the hold time, it's still one attempt. If I pause for that long, the attempt is over.
+1. If I pause for less than the hold time, it's still one attempt, and moving slowly isn't pausing. If I pause for that long, the attempt is over.
 2. What I'm watching, and what I've saved, is never recorded over.
 3. A replay shows every frame of my attempt, in the order that I signed it, at any speed.
 4. The camera always has room for my next attempt and its lead-in. A save that would take that room is refused, and changes nothing.

@@ -56,12 +56,13 @@ A frame has one byte of brightness for each pixel. To show it as a mirror would,
 | `lead_in` | 500ms | How much is replayed from before the first movement |
 | `longest_attempt` | 8s | There's always room for an attempt this long. |
 | `pool_frames` | 1800 | Live recording needs 3 × (`lead_in` + `longest_attempt`) + `hold` + 1 frames, which is 790 by default. The rest is for favorites. |
-| `noise`, `min_movement` | 16, 24 | A frame moves if `min_movement` of its pixels differ from the frame before by more than `noise`. |
+| `noise`, `min_movement` | 16, 24 | A frame moves if `min_movement` of its pixels differ by more than `noise` from the frame before, or from the last frame that moved. Between attempts, the frame from one `hold` ago stands in for that one, so a slow hand is noticed too. |
 
-The last two have only been tried with the simulated camera. On a real one, a change of light counts as movement, and a very slow hand may not, so watch `practice.movement` as you choose them.
+The last two have only been tried with the simulated camera. A hand that changes fewer than `min_movement` pixels in a whole `hold` counts as paused, so lower it for smaller frames. On a real camera, a change of light or a swaying body can count as movement, so watch `practice.movement` as you choose them.
 
 ## What's proved
 - An attempt ends exactly when a pause reaches the hold, and never sooner. `record` answers `signing` from a movement until then, and otherwise `waiting`. Only an attempt's end changes `latest`. Times are rounded up to whole frames, and the count of changed pixels is exact.
+- A slow hand isn't taken for a pause. Every frame of the pause that ends an attempt looks like the attempt's last frame, and `record` only answers `waiting` if the picture looks as it did one `hold` ago. Two frames look alike if fewer than `min_movement` pixels differ by more than `noise`.
 - An attempt that's no longer than `longest_attempt` has all of its movement and its lead-in, however full the pool is. A longer one is `too_long`, and has its last `lead_in` + `longest_attempt` frames. Either stops short at the attempt before, or at the first frame.
 - A frame is recorded unless the camera fails, and a failed one doesn't count toward a pause.
 - A handle finds the picture that the camera wrote for it, or nothing. `live()` always finds the newest picture, and `attempt.frame(i)` always finds that picture of a kept attempt. Only `forget` loses a favorite, and a replay keeps its frames until it's stopped or replaced.
@@ -83,4 +84,4 @@ The last two have only been tried with the simulated camera. On a real one, a ch
 Which reason a refusal gives, the order of the favorites after one is forgotten, and the simulated camera. tests/model.tests compares the mirror with a model that never forgets a frame, and test/hour.stet checks each replayed frame through an hour of practice.
 
 ## Speed
-At 160 × 120, recording and replaying a frame takes about 3 µs, most of which is the camera's write, and the default pool takes 35 MB. A frame that ends an attempt takes about 8 µs. At 320 × 240 those are 16 µs and 22 µs. bench/main.stet measures them.
+At 160 × 120, recording and replaying a frame takes about 4 µs, including the camera's write, and the default pool takes 35 MB. A frame that ends an attempt takes about 9 µs. At 320 × 240 those are 18 µs and 22 µs. bench/main.stet measures them.

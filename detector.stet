@@ -37,6 +37,12 @@ pub fn Detector.new(hold: Size) -> Detector {
   Detector { hold }
 }
 
+// The frame that the next one has to look like, for the pause to go on. It's the last that moved,
+// but never more than a hold ago, so that daylight fading over minutes isn't taken for an attempt.
+pub fn Detector.still_since(self) -> Int {
+  if @attempt is some(span) { span.end - 1 } else { max(@seen - @hold, 0) }
+}
+
 // Takes the next frame, and returns the attempt that it finishes, if there is one.
 pub fn Detector.observe(edit self, is_moving: Bool) -> Span? {
   claim @moved == old @moved + [is_moving] and @hold == old @hold

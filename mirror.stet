@@ -57,7 +57,8 @@ pub unique type Mirror {
   pool: Pool,
   detector: Detector,
 
-  // How many pixels changed in the newest frame. It can drive a meter for choosing `min_movement`.
+  // How many of the newest frame's pixels changed, since the frame before or over the pause so far,
+  // whichever is more. It can drive a meter for choosing `min_movement`.
   pub readonly movement: Int = 0,
 
   // The attempt that finished last. It's kept until the next one finishes.
@@ -171,8 +172,19 @@ pub fn Mirror.record<E>(edit self, capture: fn(edit [u8]) fails E) -> Event fail
     @latest == old @latest and @movement == old @movement and identical(@detector, old @detector)
   }
 
-  // A frame moves if enough of its pixels differ from those of the frame before.
-  claim if succeeds { @movement == last_changes(@pool.filmed, @plan.noise) }
+  // A frame moves if enough of its pixels differ from the frame before, or from the last one that
+  // moved. Between attempts, the frame from a hold ago stands in for that one.
+  claim if succeeds {
+    newest = old @pool.recorded
+    since = if old @detector.attempt is some(movement) {
+      movement.end - 1
+    } else {
+      max(newest - @plan.hold, 0)
+    }
+
+    @movement == max(@changes_between(newest - 1, newest), @changes_between(since, newest))
+  }
+
   claim if succeeds {
     @detector.moved == old @detector.moved + [@movement >= @plan.min_movement]
   }
@@ -229,7 +241,7 @@ pub fn Mirror.record<E>(edit self, capture: fn(edit [u8]) fails E) -> Event fail
   }
 
   @pool.record(capture)
-  @movement = newest_movement(@pool, @plan.noise)
+  @movement = newest_movement(@pool, @detector.still_since(), @plan.noise)
   movement = @detector.observe(@movement >= @plan.min_movement) else {
     return if @detector.attempt is none { :waiting } else { :signing }
   }
@@ -414,16 +426,21 @@ fn end_of(latest: Attempt?) -> Int {
   latest?.span.end else 0
 }
 
-fn newest_movement(pool: Pool, noise: u8) -> Int {
-  proved require pool.recorded < 2 or pool.oldest <= pool.recorded - 2
+// A slow hand changes too few pixels from one frame to the next, so the newest frame is compared
+// with the one from the start of the pause as well.
+fn newest_movement(pool: Pool, still_since: Int, noise: u8) -> Int {
+  proved require pool.recorded < 2 or pool.oldest <= still_since <= pool.recorded - 2
 
   claim never panics
   claim never allocates
 
   if pool.recorded < 2 { return 0 }
+  newest = pool.pixels(pool.recorded - 1) else panic("the ring has the last two frames")
   before = pool.pixels(pool.recorded - 2) else panic("the ring has the last two frames")
-  after = pool.pixels(pool.recorded - 1) else panic("the ring has the last two frames")
-  changed_pixels(before, after, noise)
+  sudden = changed_pixels(before, newest, noise)
+  if still_since == pool.recorded - 2 { return sudden }
+  pose = pool.pixels(still_since) else panic("the ring has the whole pause")
+  max(sudden, changed_pixels(pose, newest, noise))
 }
 
 // Live recording's room, written apart from the code that works it out.
@@ -431,9 +448,15 @@ spec fn Mirror.frames_needed(self) -> Int {
   3 * (@plan.lead_in + @plan.longest_attempt) + @plan.hold + 1
 }
 
+// How many pixels differ between two frames. The first frame has nothing to differ from.
+spec fn Mirror.changes_between(self, earlier: Int, later: Int) -> Int {
+  if not 0 <= earlier < later < @pool.filmed.size { return 0 }
+  changes(@pool.filmed[earlier], @pool.filmed[later], @plan.noise, @pool.filmed[later].size)
+}
+
 // Whether too few pixels differ between two frames to count as movement.
 spec fn Mirror.looks_like(self, earlier: Int, later: Int) -> Bool {
-  changes_between(@pool.filmed, earlier, later, @plan.noise) < @plan.min_movement
+  @changes_between(earlier, later) < @plan.min_movement
 }
 
 // Whether every frame after this one looks like it.
@@ -463,15 +486,4 @@ spec fn unsaved_size(attempt: Attempt?, favorites: [Attempt]) -> Int {
 
 spec fn frames_in(attempts: [Attempt]) -> Int {
   attempts.sum(attempt => attempt.span.end - attempt.span.start)
-}
-
-spec fn last_changes(frames: [List<u8>], noise: u8) -> Int {
-  if frames.size < 2 { return 0 }
-  newest = frames[frames.size - 1]
-  changes(frames[frames.size - 2], newest, noise, newest.size)
-}
-
-spec fn changes_between(frames: [List<u8>], earlier: Int, later: Int, noise: u8) -> Int {
-  if not 0 <= earlier < later < frames.size { return 0 }
-  changes(frames[earlier], frames[later], noise, frames[later].size)
 }

@@ -26,6 +26,24 @@ test "a frame moves once min_movement pixels change" {
   expect practice.movement == 2
 }
 
+// Films frames of one pixel, with a noise of 10 and a hold of 3. Returns the movement in each.
+fn movements(shades: [u8]) -> List<Int> {
+  var practice = Mirror.new(Settings { ..small, width: 1, noise: 10 })
+  shades.map(shade => {
+    _ = practice.record((edit pixels) => pixels.fill(shade))
+    practice.movement
+  })
+}
+
+test "small changes add up to a movement, but only within the hold" {
+  expect movements([0, 4, 8, 12, 16, 20, 24]) == [0, 0, 0, 1, 0, 0, 1]
+  expect movements([0, 3, 6, 9, 12, 15, 18, 21]) == [0, 0, 0, 0, 0, 0, 0, 0]
+}
+
+test "a tremble moves, though it never strays far from where the pause began" {
+  expect movements([0, 100, 106, 94]) == [0, 1, 0, 1]
+}
+
 test "a lead-in stops at the first frame, and at the attempt before" {
   var practice = Mirror.new(Settings { ..small, hold: 1s })
   first = film(edit practice, ".x.")[0]
