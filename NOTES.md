@@ -4,7 +4,10 @@
 - **How much room is "too little"?** SPEC.md doesn't say. Live recording keeps room for the longest attempt with its lead-in and its closing pause, for the latest attempt, and for one replay. Favorites may have all the rest.
 - **What if an attempt outlasts its room?** A fixed pool can't keep all of it, and a short pause mustn't split it. It stays one attempt, its end is kept, and it's reported as too long.
 - **Should favorites outlast the program?** SPEC.md speaks of them as frames in the pool, so they're kept in memory only.
-- **Does rule 5 reach across mirrors?** A handle is just a frame's number, so given to another mirror it can find one of that mirror's frames. That's taken to be the caller's mistake, and isn't checked.
+- **Does rule 5 reach across mirrors?** A handle is just frame numbers, so given to another mirror it can show, replay or save some other sign. An app could do that by keeping handles when the hold time is changed, since that takes a new mirror. It's taken to be the caller's mistake, and isn't checked. Checking would need an id for each mirror, from the caller or from the Random port.
+- **Should a brief disturbance be an attempt?** One moving frame is enough, so a lamp that's switched on becomes the latest attempt, and the sign before it is lost unless it's saved or being replayed. A shortest length for attempts would stop that, but could drop a very quick sign.
+- **Should a camera's outage end an attempt?** Failed frames don't count as time, so signing before and after even a minute's outage is one attempt, and replays with no gap. Counting them as a pause could split a sign that went on unseen.
+- **What if the camera doesn't fill its buffer?** The rest still has an older picture, which is recorded as if it were new, and can start an attempt. It's taken to be the caller's mistake. Clearing the buffer first would hide the old picture, but would still look like movement.
 
 ## Rules that must always hold
 1. If I pause for less than the hold time, it's still one attempt, and moving slowly isn't pausing. If I pause for that long, the attempt is over.

@@ -78,6 +78,7 @@ The last two have only been tried with the simulated camera. A hand that changes
 - The claims on `record` are proved for the cameras in this package, one of which writes any picture and can fail partway (proved.stet). What your camera copies is up to you.
 - The claims against copying take it that `fill` and `lend`, in slot.stet, are the only ways to the pixels. While the camera has its buffer, they rule out a copy into new memory, but not one into memory that was set aside earlier. They leave out `live`, `is_kept`, `replaying` and `room_to_save`, which can't store or return pixels.
 - Nothing checks that a handle came from this mirror, or that your camera filled the whole buffer.
+- A pool that can be addressed but doesn't fit in memory isn't refused. `Mirror.new` runs out of memory.
 - The counts of frames, recorded and replayed, are checked for overflow at run time.
 
 ## What's only tested
