@@ -3,6 +3,11 @@
 
 must only panic explicitly
 
+pub const max_sway = 8
+
+// How far the picture may drift without changing, in columns and in rows.
+pub type Sway = Int where 0 <= it <= max_sway
+
 // A row is compared in one go, with a byte for each column's count.
 const row_size = 64
 const max_rows = 255

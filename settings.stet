@@ -2,6 +2,8 @@
 
 must only panic explicitly
 
+import ./movement { Sway, max_sway }
+
 pub data Settings {
   // A frame has one byte of brightness for each pixel, row by row.
   width: Int,
@@ -25,6 +27,10 @@ pub data Settings {
   // A frame moves if at least `min_movement` of its pixels changed by more than `noise`.
   noise: u8 = 16,
   min_movement: Int = 24,
+
+  // How many pixels the picture may drift during a pause, from 0 to 8. Unless it's chosen, it's one
+  // for each 160 of the width.
+  sway: Int? = none,
 }
 
 pub type BadSettings = out_of_range(Text) | pool_too_small(i128) | pool_too_large
@@ -48,6 +54,7 @@ internal data Plan {
   longest_attempt: Size,
   noise: u8,
   min_movement: Size,
+  sway: Sway,
 }
   where hold >= 1
     and longest_attempt >= 1
@@ -69,6 +76,7 @@ internal fn Settings.plan(self) -> Plan fails BadSettings {
   if @noise == 255 { fail :out_of_range("noise") }
   if not 1 <= @min_movement <= frame_size { fail :out_of_range("min_movement") }
 
+  sway = Sway.of(@sway else min(@width / 160, max_sway)) else fail :out_of_range("sway")
   hold = frames_in(@hold, @frames_per_second)
   lead_in = frames_in(@lead_in, @frames_per_second)
   longest_attempt = frames_in(@longest_attempt, @frames_per_second)
@@ -84,6 +92,7 @@ internal fn Settings.plan(self) -> Plan fails BadSettings {
     longest_attempt: Size(longest_attempt),
     noise: @noise,
     min_movement: @min_movement,
+    sway,
   }
 }
 
@@ -116,6 +125,7 @@ internal spec fn Settings.are_usable(self) -> Bool {
     and @longest_attempt > 0s
     and @noise < 255
     and 1 <= @min_movement <= pixels
+    and (if @sway is some(chosen) { 0 <= chosen <= 8 })
     and @pool_frames >= 3 * clip_size + whole_frames(@hold, rate) + 1
     and pixels * @pool_frames <= 1 << 56
 }
@@ -134,6 +144,7 @@ internal spec fn Plan.follows(self, settings: Settings) -> Bool {
     and @pool_frames == settings.pool_frames
     and @noise == settings.noise
     and @min_movement == settings.min_movement
+    and @sway == (settings.sway else min(settings.width / 160, 8))
 }
 
 spec fn is_rounded_up(frames: Int, time: Duration, frames_per_second: Int) -> Bool {

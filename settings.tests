@@ -26,6 +26,16 @@ test "a setting that's out of range is named" {
   )
 }
 
+test "a sway is from 0 to 8" {
+  expect Settings { ..usual, sway: each(-1, 9) }.plan() fails :out_of_range("sway")
+  sway = each(0, 8)
+  expect Settings { ..usual, sway }.plan().sway == sway
+}
+
+test "unless a sway is chosen, it goes by the width" {
+  expect [159, 160, 320, 2000].map(width => Settings { ..usual, width }.plan().sway) == [0, 1, 2, 8]
+}
+
 test "huge settings are refused, and don't overflow" {
   most = Int.max_value()
   expect Settings { ..usual, width: most, height: most }.plan() fails :pool_too_large
