@@ -173,7 +173,8 @@ pub fn Mirror.record<E>(edit self, capture: fn(edit [u8]) fails E) -> Event fail
   }
 
   // A frame moves if enough of its pixels differ from the frame before, or from the last one that
-  // moved. Between attempts, the frame from a hold ago stands in for that one.
+  // moved by more than a sway explains. Between attempts, the frame from a hold ago stands in for
+  // that one.
   claim if succeeds {
     newest = old @pool.recorded
     since = if old @detector.attempt is some(movement) {
@@ -182,7 +183,7 @@ pub fn Mirror.record<E>(edit self, capture: fn(edit [u8]) fails E) -> Event fail
       max(newest - @plan.hold, 0)
     }
 
-    @movement == max(@changes_between(newest - 1, newest), @changes_between(since, newest))
+    @movement == max(@changes_between(newest - 1, newest), @strays_between(since, newest))
   }
 
   claim if succeeds {
@@ -241,7 +242,7 @@ pub fn Mirror.record<E>(edit self, capture: fn(edit [u8]) fails E) -> Event fail
   }
 
   @pool.record(capture)
-  @movement = newest_movement(@pool, @detector.still_since(), @plan.noise)
+  @movement = newest_movement(@pool, @detector.still_since(), @plan.gauge.noise)
   movement = @detector.observe(@movement >= @plan.min_movement) else {
     return if @detector.attempt is none { :waiting } else { :signing }
   }
@@ -451,12 +452,18 @@ spec fn Mirror.frames_needed(self) -> Int {
 // How many pixels differ between two frames. The first frame has nothing to differ from.
 spec fn Mirror.changes_between(self, earlier: Int, later: Int) -> Int {
   if not 0 <= earlier < later < @pool.filmed.size { return 0 }
-  changes(@pool.filmed[earlier], @pool.filmed[later], @plan.noise, @pool.filmed[later].size)
+  changes(@pool.filmed[earlier], @pool.filmed[later], @plan.gauge.noise, @pool.filmed[later].size)
 }
 
-// Whether too few pixels differ between two frames to count as movement.
+// How many differ by more than a sway explains.
+spec fn Mirror.strays_between(self, earlier: Int, later: Int) -> Int {
+  if not 0 <= earlier < later < @pool.filmed.size { return 0 }
+  @plan.gauge.strays(@pool.filmed[earlier], @pool.filmed[later], @plan.gauge.height)
+}
+
+// Whether two frames are too alike, but for a sway, to count as movement.
 spec fn Mirror.looks_like(self, earlier: Int, later: Int) -> Bool {
-  @changes_between(earlier, later) < @plan.min_movement
+  @strays_between(earlier, later) < @plan.min_movement
 }
 
 // Whether every frame after this one looks like it.

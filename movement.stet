@@ -8,6 +8,9 @@ pub const max_sway = 8
 // How far the picture may drift without changing, in columns and in rows.
 pub type Sway = Int where 0 <= it <= max_sway
 
+// The shape of two pictures, and how much they may differ without a pixel counting as changed.
+pub data Gauge { width: Size, height: Size, noise: u8, sway: Sway }
+
 // A row is compared in one go, with a byte for each column's count.
 const row_size = 64
 const max_rows = 255
@@ -79,4 +82,33 @@ pub spec fn changes(before: [u8], after: [u8], noise: u8, size: Int) -> Int {
   if size <= 0 or size > min(before.size, after.size) { return 0 }
   changes(before, after, noise, size - 1)
     + Int((Int(before[size - 1]) - Int(after[size - 1])).abs() > noise)
+}
+
+// How many pixels strayed, in the first `rows` rows.
+pub spec fn Gauge.strays(self, before: [u8], after: [u8], rows: Int) -> Int {
+  if rows <= 0 { return 0 }
+  @strays(before, after, rows - 1) + @strays_in_row(before, after, rows - 1, @width)
+}
+
+spec fn Gauge.strays_in_row(self, before: [u8], after: [u8], y: Int, columns: Int) -> Int {
+  if columns <= 0 { return 0 }
+  @strays_in_row(before, after, y, columns - 1) + Int(@has_strayed(before, after, columns - 1, y))
+}
+
+// A pixel has strayed if it's more than the noise brighter than all that were within the sway of
+// it, or more than the noise darker than them all.
+spec fn Gauge.has_strayed(self, before: [u8], after: [u8], x: Int, y: Int) -> Bool {
+  now = @shade(after, x, y)
+  (left, right) = (max(x - @sway, 0), min(x + @sway + 1, @width))
+  (top, bottom) = (max(y - @sway, 0), min(y + @sway + 1, @height))
+  (every column in left..right {
+    every row in top..bottom { now > @shade(before, column, row) + @noise }
+  })
+    or every column in left..right {
+      every row in top..bottom { now < @shade(before, column, row) - @noise }
+    }
+}
+
+spec fn Gauge.shade(self, picture: [u8], x: Int, y: Int) -> u8 {
+  picture.get(y * @width + x) else 0
 }

@@ -2,7 +2,7 @@
 
 must only panic explicitly
 
-import ./movement { Sway, max_sway }
+import ./movement { Gauge, Sway, max_sway }
 
 pub data Settings {
   // A frame has one byte of brightness for each pixel, row by row.
@@ -52,11 +52,11 @@ internal data Plan {
   hold: Size,
   lead_in: Size,
   longest_attempt: Size,
-  noise: u8,
+  gauge: Gauge,
   min_movement: Size,
-  sway: Sway,
 }
-  where hold >= 1
+  where frame_size == gauge.width * gauge.height
+    and hold >= 1
     and longest_attempt >= 1
     and 3 * (lead_in + longest_attempt) + hold + 1 <= pool_frames
 
@@ -90,9 +90,8 @@ internal fn Settings.plan(self) -> Plan fails BadSettings {
     hold: Size(hold),
     lead_in: Size(lead_in),
     longest_attempt: Size(longest_attempt),
-    noise: @noise,
+    gauge: Gauge { width: @width, height: @height, noise: @noise, sway },
     min_movement: @min_movement,
-    sway,
   }
 }
 
@@ -142,9 +141,11 @@ internal spec fn Plan.follows(self, settings: Settings) -> Bool {
     and is_rounded_up(@longest_attempt, settings.longest_attempt, rate)
     and @frame_size == settings.width * settings.height
     and @pool_frames == settings.pool_frames
-    and @noise == settings.noise
+    and @gauge.width == settings.width
+    and @gauge.height == settings.height
+    and @gauge.noise == settings.noise
+    and @gauge.sway == (settings.sway else min(settings.width / 160, 8))
     and @min_movement == settings.min_movement
-    and @sway == (settings.sway else min(settings.width / 160, 8))
 }
 
 spec fn is_rounded_up(frames: Int, time: Duration, frames_per_second: Int) -> Bool {

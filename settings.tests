@@ -29,11 +29,12 @@ test "a setting that's out of range is named" {
 test "a sway is from 0 to 8" {
   expect Settings { ..usual, sway: each(-1, 9) }.plan() fails :out_of_range("sway")
   sway = each(0, 8)
-  expect Settings { ..usual, sway }.plan().sway == sway
+  expect Settings { ..usual, sway }.plan().gauge.sway == sway
 }
 
 test "unless a sway is chosen, it goes by the width" {
-  expect [159, 160, 320, 2000].map(width => Settings { ..usual, width }.plan().sway) == [0, 1, 2, 8]
+  expect [159, 160, 320, 2000].map(width => Settings { ..usual, width }.plan().gauge.sway)
+    == [0, 1, 2, 8]
 }
 
 test "huge settings are refused, and don't overflow" {

@@ -1,5 +1,6 @@
 import math { tau }
-import mirror { Mirror, Settings }
+import mirror { Event, Mirror, Settings }
+import random
 
 // How much of the pixel at this place is covered by a stretch that begins at `start`.
 fn covered(at: Int, start: F64, size: Int) -> F64 {
@@ -33,4 +34,47 @@ fn one_sign(settings: Settings) -> List<(Int, Int, Int)> {
 
 test "one sign by a learner who sways is one attempt" {
   expect one_sign(Settings { width: 160, height: 120 }) == [(137, 75, 113)]
+}
+
+type Sway = Int where 0 <= it <= 8
+
+// A hill that rises over 8 pixels, stays level for 2 and falls over 8. It's from 0 to 32 high, and
+// `start` is in quarters of a pixel.
+fn hill(at: Int, start: Int) -> Int { (36 - (4 * at - start - 36).abs()).clamp(0, 32) }
+
+// Wanders between 0 and the sway, in quarters of a pixel, by at most half a pixel in each frame.
+fn wander(edit rng: random.Rng, sway: Sway, frames: Size) -> List<Int> {
+  var path = List<Int>(), at = rng.below(4 * sway + 1), goal = at
+  while path.size < frames {
+    if at == goal { goal = rng.below(4 * sway + 1) }
+    at += (goal - at).clamp(-2, 2)
+    path.push(at)
+  }
+
+  path
+}
+
+test "no gentle sway within the setting starts an attempt, or keeps one from ending" (
+  sway: Sway,
+  seed: u32,
+) {
+  var rng = random.new(seed)
+  var practice = Mirror.new(Settings { width: 32, height: 28, min_movement: 1, sway })
+  (across, down) = (wander(edit rng, sway, 90), wander(edit rng, sway, 90))
+  for n in 0..90 {
+    event = practice.record((edit pixels) => {
+      for i in 0..pixels.size {
+        pixels[i] = u8(24 + 112 * hill(i % 32, 12 + across[n]) * hill(i / 32, 4 + down[n]) / 1024)
+      }
+
+      // The sign is a corner that flashes in frames 30 to 39.
+      if 30 <= n < 40 and n % 2 == 0 { pixels[0] = 240 }
+    })
+
+    expect event == match n {
+      30..=62 => Event.signing
+      63 => Event.finished(try practice.latest)
+      else => Event.waiting
+    }
+  }
 }
