@@ -1,6 +1,7 @@
 # Notes
 
 ## Open questions
+- **Is a quick sway within the setting still a pause?** Rule 1 reads that way, but the comparison with the frame just before was to stay as it is. So a sharp edge that jumps a whole pixel between two frames is movement, whatever `sway` is. Allowing for it there too would hide a finger that moves by less than `sway`.
 - **How much room is "too little"?** SPEC.md doesn't say. Live recording keeps room for the longest attempt with its lead-in and its closing pause, for the latest attempt, and for one replay. Favorites may have all the rest.
 - **What if an attempt outlasts its room?** A fixed pool can't keep all of it, and a short pause mustn't split it. It stays one attempt, its end is kept, and it's reported as too long.
 - **Should favorites outlast the program?** SPEC.md speaks of them as frames in the pool, so they're kept in memory only.
@@ -10,7 +11,7 @@
 - **What if the camera doesn't fill its buffer?** The rest still has an older picture, which is recorded as if it were new, and can start an attempt. It's taken to be the caller's mistake. Clearing the buffer first would hide the old picture, but would still look like movement.
 
 ## Rules that must always hold
-1. If I pause for less than the hold time, it's still one attempt, and moving slowly isn't pausing. If I pause for that long, the attempt is over.
+1. If I pause for less than the hold time, it's still one attempt, and moving slowly isn't pausing, so long as I go further than the sway. If I pause for that long it's over, even if I sway within the setting.
 2. What I'm watching, and what I've saved, is never recorded over.
 3. A replay shows every frame of my attempt, in the order that I signed it, at any speed.
 4. The camera always has room for my next attempt and its lead-in. A save that would take that room is refused, and changes nothing.

@@ -57,8 +57,12 @@ A frame has one byte of brightness for each pixel. To show it as a mirror would,
 | `longest_attempt` | 8s | There's always room for an attempt this long. |
 | `pool_frames` | 1800 | Live recording needs 3 × (`lead_in` + `longest_attempt`) + `hold` + 1 frames, which is 790 by default. The rest is for favorites. |
 | `noise`, `min_movement` | 16, 24 | A frame moves if `min_movement` of its pixels differ by more than `noise` from the frame before, or from the last frame that moved. Between attempts, the frame from one `hold` ago stands in for that one, so a slow hand is noticed too. |
+| `sway` | `width` / 160, rounded down, and at most 8 | How far the learner may drift during a pause, from 0 to 8 pixels. Against the last frame that moved, or the one a `hold` ago, a pixel only counts if it's more than `noise` brighter or darker than all that were within `sway` columns and rows of it. |
 
-The last two have only been tried with the simulated camera. A hand that changes fewer than `min_movement` pixels in a whole `hold` counts as paused, so lower it for smaller frames. On a real camera, a change of light or a swaying body can count as movement, so watch `practice.movement` as you choose them.
+The last three have only been tried with simulated pictures, so watch `practice.movement` as you choose them for a real camera.
+- Pixels can't always tell a sway from a slow hand. A hand that goes no further than `sway` in a whole `hold` counts as paused, and so does one that changes fewer than `min_movement` pixels beyond that. Lower `min_movement` for smaller frames.
+- `sway` is measured from the earlier frame, and not from the middle of the sway. Swaying a pixel each way can take a `sway` of 2.
+- It doesn't apply from one frame to the next, so a quick sway of a sharp edge is still movement. So is a change of light.
 
 ## What's proved
 - An attempt ends exactly when a pause reaches the hold, and never sooner. `record` answers `signing` from a movement until then, and otherwise `waiting`. Only an attempt's end changes `latest`. Times are rounded up to whole frames, and the count of changed pixels is exact.

@@ -47,6 +47,19 @@ test "slowing down doesn't split a sign, even with a short pause after it" {
   expect attempts(edit camera).map(attempt => attempt.size()) == [end - 5]
 }
 
+test "a slow hand isn't taken for a sway, at any size" {
+  (width, height) = each((80, 60), (160, 120), (320, 240))
+  var camera = Camera.new(width, height)
+  camera.pause(20)
+  camera.move_hand(Point { x: 55, y: 58 }, 12)
+  camera.move_hand(chin, 90)
+  camera.pause(10)
+  camera.move_hand(at_rest, 12)
+  camera.pause(24)
+  expect attempts(edit camera).map(attempt => (attempt.span.start, attempt.span.end - 1))
+    == [(5, 143)]
+}
+
 test "a sign that's slow from start to finish is found" {
   var camera = Camera.new(80, 60)
   camera.pause(20)

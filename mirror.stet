@@ -7,7 +7,7 @@ must only panic explicitly
 
 import ./attempt as handles
 import ./detector { Detector, Span, ends_with_hold, is_still }
-import ./movement { changed_pixels, changes }
+import ./movement { Gauge, changed_pixels, changes }
 import ./pool { Pool }
 import ./replay as playback { Replay, replay_length }
 import ./settings as setup
@@ -242,7 +242,7 @@ pub fn Mirror.record<E>(edit self, capture: fn(edit [u8]) fails E) -> Event fail
   }
 
   @pool.record(capture)
-  @movement = newest_movement(@pool, @detector.still_since(), @plan.gauge.noise)
+  @movement = newest_movement(@pool, @detector.still_since(), @plan.gauge)
   movement = @detector.observe(@movement >= @plan.min_movement) else {
     return if @detector.attempt is none { :waiting } else { :signing }
   }
@@ -428,8 +428,10 @@ fn end_of(latest: Attempt?) -> Int {
 }
 
 // A slow hand changes too few pixels from one frame to the next, so the newest frame is compared
-// with the one from the start of the pause as well.
-fn newest_movement(pool: Pool, still_since: Int, noise: u8) -> Int {
+// with the one from the start of the pause as well. A sway adds up in the same way, so that
+// comparison allows for one.
+fn newest_movement(pool: Pool, still_since: Int, gauge: Gauge) -> Int {
+  proved require pool.frame_size == gauge.width * gauge.height
   proved require pool.recorded < 2 or pool.oldest <= still_since <= pool.recorded - 2
 
   claim never panics
@@ -438,10 +440,10 @@ fn newest_movement(pool: Pool, still_since: Int, noise: u8) -> Int {
   if pool.recorded < 2 { return 0 }
   newest = pool.pixels(pool.recorded - 1) else panic("the ring has the last two frames")
   before = pool.pixels(pool.recorded - 2) else panic("the ring has the last two frames")
-  sudden = changed_pixels(before, newest, noise)
+  sudden = changed_pixels(before, newest, gauge.noise)
   if still_since == pool.recorded - 2 { return sudden }
   pose = pool.pixels(still_since) else panic("the ring has the whole pause")
-  max(sudden, changed_pixels(pose, newest, noise))
+  max(sudden, gauge.strayed_pixels(pose, newest))
 }
 
 // Live recording's room, written apart from the code that works it out.

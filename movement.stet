@@ -75,6 +75,71 @@ inline fn change(before: u8, after: u8, noise: u8) -> u8 {
   if max(before, after) - min(before, after) > noise { 1 } else { 0 }
 }
 
+// Counts the pixels that changed by more than a sway explains.
+pub simd fn Gauge.strayed_pixels(self, before: [u8], after: [u8]) -> Int {
+  require before.size == @width * @height, after.size == before.size
+
+  if @sway == 0 { return changed_pixels(before, after, @noise) }
+  var strayed = 0
+  for y in 0..@height {
+    var x: Size = 0
+    while x < @width {
+      size = min(@width - x, row_size)
+      strayed += @strayed_in_run(before, after, x, y, size)
+      x += size
+    }
+  }
+
+  strayed
+}
+
+// The same for a run of pixels along row y. It finds the range of shades down each column that's in
+// reach, and then across those columns.
+inline fn Gauge.strayed_in_run(
+  self,
+  before: [u8],
+  after: [u8],
+  x: Size,
+  y: Size,
+  size: Size,
+) -> u8 {
+  require before.size == @width * @height, after.size == before.size
+  require size <= row_size, x + size <= @width, y < @height
+
+  start = y * @width + x
+  (was, now) = (before[start..start + size], after[start..start + size])
+  var any_changed: u8 = 0
+  for k in 0..size { any_changed |= change(was[k], now[k], @noise) }
+  if any_changed == 0 { return 0 }
+
+  var column_low = [u8(255); row_size + 2 * max_sway]
+  var column_high = [u8(0); row_size + 2 * max_sway]
+  (left, right) = (max(x - @sway, 0), min(x + size + @sway, @width))
+  skip = left - (x - @sway)
+  for row in max(y - @sway, 0)..min(y + @sway + 1, @height) {
+    shades = before[row * @width + left..row * @width + right]
+    for k in 0..shades.size {
+      column_low[skip + k] = min(column_low[skip + k], shades[k])
+      column_high[skip + k] = max(column_high[skip + k], shades[k])
+    }
+  }
+
+  var low = [u8(255); row_size], high = [u8(0); row_size]
+  for offset in 0..2 * @sway + 1 {
+    for k in 0..row_size {
+      low[k] = min(low[k], column_low[offset + k])
+      high[k] = max(high[k], column_high[offset + k])
+    }
+  }
+
+  var strayed: u8 = 0
+  for k in 0..size {
+    strayed = strayed +% change(min(max(now[k], low[k]), high[k]), now[k], @noise)
+  }
+
+  strayed
+}
+
 // How many of the first `size` pixels changed by more than the noise.
 pub spec fn changes(before: [u8], after: [u8], noise: u8, size: Int) -> Int {
   claim 0 <= result <= max(size, 0)

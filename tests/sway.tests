@@ -1,6 +1,7 @@
 import math { tau }
 import mirror { Event, Mirror, Settings }
 import random
+import ./studio { small }
 
 // How much of the pixel at this place is covered by a stretch that begins at `start`.
 fn covered(at: Int, start: F64, size: Int) -> F64 {
@@ -34,6 +35,36 @@ fn one_sign(settings: Settings) -> List<(Int, Int, Int)> {
 
 test "one sign by a learner who sways is one attempt" {
   expect one_sign(Settings { width: 160, height: 120 }) == [(137, 75, 113)]
+}
+
+test "with no allowance for it, the sway is taken for eight more" {
+  expect one_sign(Settings { width: 160, height: 120, sway: 0 }).size == 9
+}
+
+// Films frames of 3 x 2 whose bottom left pixel is 30, while one pixel of the top row takes these
+// shades. Returns the movement in each.
+fn movements(column: Int, shades: [u8], sway: Int) -> List<Int> {
+  var practice = Mirror.new(Settings { ..small, height: 2, noise: 10, sway })
+  shades.map(shade => {
+    _ = practice.record((edit pixels) => {
+      pixels.copy_from([0, 0, 0, 30, 0, 0])
+      pixels[column] = shade
+    })
+
+    practice.movement
+  })
+}
+
+test "a pixel may drift as far as the shades within the sway of it" {
+  shades: List<u8> = [0, 10, 20, 30, 40, 50]
+  expect movements(column: 1, shades, sway: 1) == [0, 0, 0, 0, 0, 1]
+  expect movements(column: 2, shades, sway: 1) == [0, 0, 1, 0, 1, 0]
+  expect movements(column: 1, shades, sway: 0) == [0, 0, 1, 0, 1, 0]
+}
+
+test "a sudden change moves, even within the sway" {
+  expect movements(column: 1, [0, 30], sway: 1) == [0, 1]
+  expect movements(column: 1, [0, 0, 0, 30], sway: 1) == [0, 0, 0, 1]
 }
 
 type Sway = Int where 0 <= it <= 8
