@@ -7,7 +7,7 @@ must only panic explicitly
 
 import ./attempt as handles
 import ./detector { Detector, Span, ends_with_hold, is_still }
-import ./movement { Gauge, changed_pixels, changes }
+import ./movement { Gauge, changed_pixels, changes, strays_are_changes }
 import ./pool { Pool }
 import ./replay as playback { Replay, replay_length }
 import ./settings as setup
@@ -441,6 +441,7 @@ fn newest_movement(pool: Pool, still_since: Int, gauge: Gauge) -> Int {
   newest = pool.pixels(pool.recorded - 1) else panic("the ring has the last two frames")
   before = pool.pixels(pool.recorded - 2) else panic("the ring has the last two frames")
   sudden = changed_pixels(before, newest, gauge.noise)
+  proof strays_are_changes(gauge, before, newest, gauge.height)
   if still_since == pool.recorded - 2 { return sudden }
   pose = pool.pixels(still_since) else panic("the ring has the whole pause")
   max(sudden, gauge.strayed_pixels(pose, newest))
