@@ -24,6 +24,9 @@ pub data Settings {
   // There's always room for an attempt this long, from its first movement to its last.
   longest_attempt: Duration = 8s,
 
+  // A movement that's shorter than this, measured in the same way, isn't an attempt.
+  shortest_attempt: Duration = 200ms,
+
   // A frame moves if at least `min_movement` of its pixels changed by more than `noise`.
   noise: u8 = 16,
   min_movement: Int = 24,
@@ -52,12 +55,14 @@ internal data Plan {
   hold: Size,
   lead_in: Size,
   longest_attempt: Size,
+  shortest_attempt: Size,
   gauge: Gauge,
   min_movement: Size,
 }
   where frame_size == gauge.width * gauge.height
     and hold >= 1
     and longest_attempt >= 1
+    and shortest_attempt <= longest_attempt
     and 3 * (lead_in + longest_attempt) + hold + 1 <= pool_frames
 
 internal fn Settings.plan(self) -> Plan fails BadSettings {
@@ -70,6 +75,7 @@ internal fn Settings.plan(self) -> Plan fails BadSettings {
   if @hold <= 0s { fail :out_of_range("hold") }
   if @lead_in < 0s { fail :out_of_range("lead_in") }
   if @longest_attempt <= 0s { fail :out_of_range("longest_attempt") }
+  if not 0s <= @shortest_attempt <= @longest_attempt { fail :out_of_range("shortest_attempt") }
   frame_size = Size.of(i128(@width) * @height) else fail :pool_too_large
 
   // With these, either every frame would move or none could.
@@ -90,6 +96,7 @@ internal fn Settings.plan(self) -> Plan fails BadSettings {
     hold: Size(hold),
     lead_in: Size(lead_in),
     longest_attempt: Size(longest_attempt),
+    shortest_attempt: Size(frames_in(@shortest_attempt, @frames_per_second)),
     gauge: Gauge { width: @width, height: @height, noise: @noise, sway },
     min_movement: @min_movement,
   }
@@ -122,6 +129,7 @@ internal spec fn Settings.are_usable(self) -> Bool {
     and @hold > 0s
     and @lead_in >= 0s
     and @longest_attempt > 0s
+    and 0s <= @shortest_attempt <= @longest_attempt
     and @noise < 255
     and 1 <= @min_movement <= pixels
     and (if @sway is some(chosen) { 0 <= chosen <= 8 })
@@ -139,6 +147,7 @@ internal spec fn Plan.follows(self, settings: Settings) -> Bool {
   is_rounded_up(@hold, settings.hold, rate)
     and is_rounded_up(@lead_in, settings.lead_in, rate)
     and is_rounded_up(@longest_attempt, settings.longest_attempt, rate)
+    and is_rounded_up(@shortest_attempt, settings.shortest_attempt, rate)
     and @frame_size == settings.width * settings.height
     and @pool_frames == settings.pool_frames
     and @gauge.width == settings.width

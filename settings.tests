@@ -26,6 +26,19 @@ test "a setting that's out of range is named" {
   )
 }
 
+test "the shortest attempt is rounded up too, and is from 0 to the longest" {
+  expect usual.plan().shortest_attempt == 6
+  (shortest_attempt, frames) = each((0s, 0), (201ms, 7), (8s, 240))
+  expect Settings { ..usual, shortest_attempt }.plan().shortest_attempt == frames
+}
+
+test "a shortest attempt that's negative, or longer than the longest, is named" {
+  // In the last of these, the two come to the same number of frames.
+  (shortest_attempt, longest_attempt) = each((-1ms, 8s), (8001ms, 8s), (8s, 7999ms))
+  settings = Settings { ..usual, shortest_attempt, longest_attempt }
+  expect settings.plan() fails :out_of_range("shortest_attempt")
+}
+
 test "a sway is from 0 to 8" {
   expect Settings { ..usual, sway: each(-1, 9) }.plan() fails :out_of_range("sway")
   sway = each(0, 8)
