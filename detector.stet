@@ -81,3 +81,10 @@ pub spec fn ends_with_hold(moved: [Bool], hold: Size) -> Bool {
   pause_start = moved.size - hold
   pause_start > 0 and moved[pause_start - 1] and is_still(moved, pause_start, moved.size)
 }
+
+// Whether the frames from `start` up to `end` have a whole pause on each side.
+pub spec fn stands_alone(moved: [Bool], start: Int, end: Int, hold: Size) -> Bool {
+  end + hold <= moved.size
+    and is_still(moved, start - hold, start)
+    and is_still(moved, end, end + hold)
+}

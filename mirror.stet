@@ -6,7 +6,7 @@ pub module
 must only panic explicitly
 
 import ./attempt as handles
-import ./detector { Detector, Span, ends_with_hold, is_still }
+import ./detector { Detector, Span, ends_with_hold, is_still, stands_alone }
 import ./movement { Gauge, changed_pixels, changes, strays_are_changes }
 import ./pool { Pool }
 import ./replay as playback { Replay, replay_length }
@@ -28,6 +28,8 @@ pub type Event =
   | finished(Attempt)
   // It finished, but outlasted `longest_attempt`, so its beginning may be missing.
   | too_long(Attempt)
+  // The movement ended, but was shorter than `shortest_attempt`, so it isn't an attempt.
+  | too_short
 
 // A call that's refused changes nothing.
 pub type Refusal =
@@ -108,8 +110,8 @@ pub unique type Mirror {
   // The pause after the latest attempt stays in the ring, so the newest frame is always there.
   claim if @latest is some(attempt) { attempt.span.end + @plan.hold <= @pool.recorded }
 
-  // No movement goes unreported: any since the latest attempt is part of the one that's under way.
-  claim is_still(@detector.moved, end_of(@latest), @detector.attempt?.start else @detector.seen)
+  // No attempt goes unreported: any movement since the latest was too short, or is still under way.
+  claim @has_only_twitches(end_of(@latest), @detector.attempt?.start else @detector.seen)
 
   // Small changes don't add up unseen during a pause.
   claim if @detector.attempt is some(movement) { @stays_put(movement.end - 1) }
@@ -190,15 +192,28 @@ pub fn Mirror.record<E>(edit self, capture: fn(edit [u8]) fails E) -> Event fail
     @detector.moved == old @detector.moved + [@movement >= @plan.min_movement]
   }
 
-  // An attempt ends exactly when the pause after a movement reaches the hold.
+  // A movement ends exactly when the pause after it reaches the hold.
   claim if succeeds {
-    (result is :finished(_) | :too_long(_)) == ends_with_hold(@detector.moved, @plan.hold)
+    (result is :finished(_) | :too_long(_) | :too_short)
+      == ends_with_hold(@detector.moved, @plan.hold)
+  }
+
+  // It's an attempt unless it's too short.
+  claim if succeeds and result is :finished(_) | :too_long(_) | :too_short {
+    (result is :too_short) == @is_in_twitch(old @pool.recorded - @plan.hold)
+  }
+
+  // Whatever the answer, a twitch never costs the learner an attempt that was kept.
+  claim if (any attempt: Attempt { (old self).is_kept(attempt) and not @is_kept(attempt) }) {
+    @latest is some(newer) and not @is_in_twitch(newer.span.end - 1)
   }
 
   // That pause is a real one, however slow the hand: all of it looks like the attempt's last frame.
   claim if succeeds and result is :finished(attempt) | :too_long(attempt) {
     @stays_put(attempt.span.end - 1)
   }
+
+  claim if succeeds and result is :too_short { @stays_put(old @pool.recorded - @plan.hold) }
 
   // Nor is a slow hand missed: if it's waiting, the picture is as it was a hold ago.
   claim if succeeds and result is :waiting {
@@ -212,7 +227,7 @@ pub fn Mirror.record<E>(edit self, capture: fn(edit [u8]) fails E) -> Event fail
       and (result is :waiting) == is_still(@detector.moved, pause_start - 1, @pool.recorded)
   }
 
-  claim if succeeds and result is :waiting | :signing { @latest == old @latest }
+  claim if succeeds and result is :waiting | :signing | :too_short { @latest == old @latest }
 
   // An attempt has all of its movement, and all the lead-in that no earlier attempt has.
   claim if succeeds and result is :finished(attempt) {
@@ -234,10 +249,10 @@ pub fn Mirror.record<E>(edit self, capture: fn(edit [u8]) fails E) -> Event fail
       and attempt.lead_in == max(movement.start - attempt.span.start, 0)
   }
 
-  // Either way, no movement since the attempt before is left out, unless the clip is full.
+  // Either way, only twitches are left out since the attempt before, unless the clip is full.
   claim if succeeds and result is :finished(attempt) | :too_long(attempt) {
     is_still(@detector.moved, attempt.span.end, @pool.recorded)
-      and (is_still(@detector.moved, end_of(old @latest), attempt.span.start + attempt.lead_in)
+      and (@has_only_twitches(end_of(old @latest), attempt.span.start + attempt.lead_in)
         or (result is :too_long(_) and attempt.span.end - attempt.span.start == clip_size))
   }
 
@@ -472,6 +487,22 @@ spec fn Mirror.looks_like(self, earlier: Int, later: Int) -> Bool {
 // Whether every frame after this one looks like it.
 spec fn Mirror.stays_put(self, since: Int) -> Bool {
   every later in since + 1..@pool.recorded { @looks_like(since, later) }
+}
+
+// Whether a frame is part of a movement that's over, and was too short to be an attempt.
+spec fn Mirror.is_in_twitch(self, number: Int) -> Bool {
+  any start in 0..number + 1 {
+    any end in number + 1..start + @plan.shortest_attempt {
+      stands_alone(@detector.moved, start, end, @plan.hold)
+    }
+  }
+}
+
+// Whether twitches are all that moved from `start` up to `end`.
+spec fn Mirror.has_only_twitches(self, start: Int, end: Int) -> Bool {
+  every number in max(start, 0)..min(end, @detector.moved.size) {
+    if @detector.moved[number] { @is_in_twitch(number) }
+  }
 }
 
 internal spec fn Mirror.frame_size(self) -> Int { @pool.frame_size }

@@ -21,6 +21,7 @@ fn main() {
   while camera.frames_left() > 0 {
     match practice.record((edit pixels) => camera.capture(edit pixels)) {
       :waiting | :signing => {}
+      :too_short => say(practice, "That was too short to be a sign.")
       :too_long(_) => say(practice, "That went on too long to replay whole.")
       :finished(attempt) => {
         review(edit practice, attempt)

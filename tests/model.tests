@@ -24,6 +24,9 @@ type Model {
   moved: List<Bool> = [],
   takes: List<Take> = [],
 
+  // How many frames had been filmed when a movement last ended, whether or not it was an attempt.
+  settled: Int = 0,
+
   // These are positions in `takes`.
   favorites: List<Int> = [],
   replayed: Int? = none,
@@ -43,7 +46,7 @@ fn Model.film(edit self, edit practice: Mirror, is_moving: Bool) {
     0
   }
 
-  movements = numbers(earliest, @moved.size).filter(i => @moved[i])
+  movements = numbers(@settled, @moved.size).filter(i => @moved[i])
   if movements.is_empty() {
     expect event == :waiting
     return
@@ -52,6 +55,12 @@ fn Model.film(edit self, edit practice: Mirror, is_moving: Bool) {
   (first, end) = (movements[0], movements[movements.size - 1] + 1)
   if 1s * (@moved.size - end) < @settings.hold {
     expect event == :signing
+    return
+  }
+
+  @settled = @moved.size
+  if 1s * (end - first) < @settings.shortest_attempt {
+    expect event == :too_short
     return
   }
 
@@ -146,6 +155,7 @@ fn Model.take_step(edit self, edit practice: Mirror, step: Step) {
     :forget(pick) => if @favorite(pick) is some(at) { @forget(edit practice, at) }
   }
 
+  expect practice.latest == @takes.last()?.handle
   expect practice.favorites == @favorites.map(at => @takes[at].handle)
   for at, taken in @takes {
     expect practice.is_kept(taken.handle) == @is_kept(at)
@@ -168,11 +178,12 @@ fn refusal_of(call: fn() fails Refusal) -> Refusal? {
   none
 }
 
-fn run(hold: Int, lead_in: Int, longest: Int, spare: Int, steps: [Step]) -> Model {
+fn run(hold: Int, lead_in: Int, shortest: Int, longest: Int, spare: Int, steps: [Step]) -> Model {
   settings = Settings {
     ..small,
     hold: 1s * hold,
     lead_in: 1s * lead_in,
+    shortest_attempt: 1s * shortest,
     longest_attempt: 1s * longest,
     pool_frames: 3 * (lead_in + longest) + hold + 1 + spare,
   }
@@ -185,16 +196,17 @@ fn run(hold: Int, lead_in: Int, longest: Int, spare: Int, steps: [Step]) -> Mode
 test "it agrees with the model" (
   hold: Short,
   lead_in: Few,
+  shortest: Few,
   longest: Short,
   spare: Few,
   steps: List<Step>,
 ) {
-  _ = run(hold, lead_in, longest, 2 * spare, steps)
+  _ = run(hold, lead_in, shortest % (longest + 1), longest, 2 * spare, steps)
 }
 
 // Generated lists are short, and seldom take the ring round while the pool is full.
 test "it agrees with the model through long sessions" {
-  seed = each(0..24)
+  (seed, shortest) = (each(0..24), each(0, 3))
   var rng = random.new(seed)
   steps = List.filled_by(400, _ => {
     (a, b, speed) = (Few(rng.below(10)), Few(rng.below(10)), Speed(30 + rng.below(71)))
@@ -209,6 +221,6 @@ test "it agrees with the model through long sessions" {
     }
   })
 
-  model = run(hold: 1 + seed % 4, lead_in: seed % 3 * 2, longest: 6, spare: seed, steps)
+  model = run(hold: 1 + seed % 4, lead_in: seed % 3 * 2, shortest, longest: 6, spare: seed, steps)
   expect model.takes.size > 40
 }

@@ -36,7 +36,7 @@ pub fn film(edit practice: Mirror, script: Str) -> List<Attempt> {
   for mark in script.bytes {
     match film_frame(edit practice, mark == 'x') {
       :finished(attempt) | :too_long(attempt) => attempts.push(attempt)
-      :waiting | :signing => {}
+      :waiting | :signing | :too_short => {}
     }
   }
 
