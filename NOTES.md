@@ -6,7 +6,6 @@
 - **What if an attempt outlasts its room?** A fixed pool can't keep all of it, and a short pause mustn't split it. It stays one attempt, its end is kept, and it's reported as too long.
 - **Should favorites outlast the program?** SPEC.md speaks of them as frames in the pool, so they're kept in memory only.
 - **Does rule 5 reach across mirrors?** A handle is just frame numbers, so given to another mirror it can show, replay or save some other sign. An app could do that by keeping handles when the hold time is changed, since that takes a new mirror. It's taken to be the caller's mistake, and isn't checked. Checking would need an id for each mirror, from the caller or from the Random port.
-- **Should a brief disturbance be an attempt?** One moving frame is enough, so a lamp that's switched on becomes the latest attempt, and the sign before it is lost unless it's saved or being replayed. A shortest length for attempts would stop that, but could drop a very quick sign.
 - **Should a camera's outage end an attempt?** Failed frames don't count as time, so signing before and after even a minute's outage is one attempt, and replays with no gap. Counting them as a pause could split a sign that went on unseen.
 - **What if the camera doesn't fill its buffer?** The rest still has an older picture, which is recorded as if it were new, and can start an attempt. It's taken to be the caller's mistake. Clearing the buffer first would hide the old picture, but would still look like movement.
 
@@ -16,9 +15,11 @@
 3. A replay shows every frame of my attempt, in the order that I signed it, at any speed.
 4. The camera always has room for my next attempt and its lead-in. A save that would take that room is refused, and changes nothing.
 5. A frame is never copied, and its handle never shows me some other frame.
+6. A movement that's too short to be an attempt never costs me the sign before it.
 
 ## Other rules
-- A single moving frame is an attempt. The first frame never moves, since there's nothing to compare it with.
+- A twitch that comes less than a hold after a sign, or before one, is part of that attempt.
+- The first frame never moves, since there's nothing to compare it with.
 - An attempt's frames end with its last movement. The pause that ends it isn't replayed.
 - An attempt that's too long keeps its last `lead_in` + `longest_attempt` frames, or fewer if they'd reach into the attempt before. It can be replayed and saved like any other.
 - A new attempt doesn't interrupt a replay. The caller chooses when to replay it.

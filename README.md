@@ -22,6 +22,7 @@ fn main() {
     // The camera writes straight into the pool.
     match practice.record((edit pixels) => camera.capture(edit pixels)) {
       :waiting | :signing => {}
+      :too_short => Console.print("That was too short to be a sign.")
       :too_long(_) => Console.print("That was too long to replay whole.")
       :finished(attempt) => {
         practice.replay(attempt, speed: 50, beside: practice.favorites.first())
@@ -55,6 +56,7 @@ A frame has one byte of brightness for each pixel. To show it as a mirror would,
 | `hold` | 800ms | A pause this long ends an attempt. |
 | `lead_in` | 500ms | How much is replayed from before the first movement |
 | `longest_attempt` | 8s | There's always room for an attempt this long. |
+| `shortest_attempt` | 200ms | A shorter movement, from its first moving frame to its last, isn't an attempt. `record` answers `too_short` once it has paused for the `hold`, and what's kept stays as it was. It's from 0, where every movement is an attempt, to `longest_attempt`. |
 | `pool_frames` | 1800 | Live recording needs 3 × (`lead_in` + `longest_attempt`) + `hold` + 1 frames, which is 790 by default. The rest is for favorites. |
 | `noise`, `min_movement` | 16, 24 | A frame moves if `min_movement` of its pixels differ by more than `noise` from the frame before, or from the last frame that moved. Between attempts, the frame from one `hold` ago stands in for that one, so a slow hand is noticed too. |
 | `sway` | `width` / 160, rounded down, and at most 8 | How far the learner may drift during a pause, from 0 to 8 pixels. Against the last frame that moved, or the one a `hold` ago, a pixel only counts if it's more than `noise` brighter or darker than all that were within `sway` columns and rows of it. |

@@ -29,6 +29,11 @@ pub type Detector {
     is_still(@moved, @seen - @hold, @seen)
   }
 
+  // No pause within it was as long as the hold.
+  claim if @attempt is some(span) {
+    every start in span.start..span.end { not is_still(@moved, start, start + @hold) }
+  }
+
 pub fn Detector.new(hold: Size) -> Detector {
   require hold >= 1
 

@@ -262,6 +262,7 @@ pub fn Mirror.record<E>(edit self, capture: fn(edit [u8]) fails E) -> Event fail
     return if @detector.attempt is none { :waiting } else { :signing }
   }
 
+  if movement.size() < @plan.shortest_attempt { return :too_short }
   attempt = keep_attempt(edit @pool, movement, end_of(@latest), @plan)
   if replace(edit @latest, attempt) is some(previous)
       and not is_held(previous, @latest, @playing, @favorites) {

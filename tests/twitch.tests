@@ -1,5 +1,6 @@
-import mirror { Event, Mirror, Settings }
+import mirror { Attempt, Event, Mirror, Settings }
 import ../camera { Camera, Point, at_rest }
+import ./studio { contents, film, shown, small }
 
 test "a twitch doesn't throw away the sign before it" {
   var camera = Camera.new(160, 120), practice = Mirror.new(Settings { width: 160, height: 120 })
@@ -15,7 +16,76 @@ test "a twitch doesn't throw away the sign before it" {
   }
 
   :finished(sign) = events[77] else panic("frame 77 should finish the sign")
-  expect sign.frame(0)?.number == 15 and sign.frame(sign.size() - 1)?.number == 53
+  expect first_and_last(sign) == (15, 53)
   practice.save(sign)
   expect practice.latest == sign
+  expect events[93..120]
+    == [Event.waiting] + List.filled(24, Event.signing) + [Event.too_short, Event.waiting]
+}
+
+const tiny = Settings { width: 16, height: 12 }
+
+// Films 90 frames of one shade, which flips in these frames. Returns each event that ends a
+// movement, with the number of its frame.
+fn endings(edit practice: Mirror, flips: [Int]) -> List<(Int, Event)> {
+  var found = List<(Int, Event)>()
+  for n in 0..90 {
+    shade: u8 = if flips.count(flip => flip <= n) % 2 == 0 { 100 } else { 120 }
+    event = practice.record((edit pixels) => pixels.fill(shade))
+    if event is not :waiting | :signing { found.push((n, event)) }
+  }
+
+  found
+}
+
+fn first_and_last(attempt: Attempt) -> (Int, Int) {
+  first = attempt.frame(0)?.number else panic("an attempt has a frame")
+  (first, first + attempt.size() - 1)
+}
+
+test "a movement that's one frame short isn't an attempt" {
+  var practice = Mirror.new(tiny)
+  expect endings(edit practice, [30, 31, 32, 33, 34]) == [(58, Event.too_short)]
+  expect practice.latest is none
+}
+
+test "one that's just long enough is, and its short pauses count" {
+  var practice = Mirror.new(tiny)
+  flips: List<Int> = each([30, 31, 32, 33, 34, 35], [30, 35])
+  expect endings(edit practice, flips) is [(59, :finished(attempt))]
+    and first_and_last(attempt) == (15, 35)
+}
+
+test "a lamp that's switched on is only an attempt if there's no shortest" {
+  var practice = Mirror.new(tiny)
+  expect endings(edit practice, [30]) == [(54, Event.too_short)]
+
+  var eager = Mirror.new(Settings { ..tiny, shortest_attempt: 0s })
+  expect endings(edit eager, [30]) is [(54, :finished(attempt))]
+    and first_and_last(attempt) == (15, 30)
+}
+
+test "a twitch can be part of the next attempt's lead-in" {
+  settings = Settings { ..tiny, frames_per_second: 1, hold: 2s, lead_in: 5s, shortest_attempt: 2s }
+  var practice = Mirror.new(settings)
+  expect endings(edit practice, [3, 6, 7]) is [(5, :too_short), (9, :finished(attempt))]
+    and first_and_last(attempt) == (1, 7)
+    and attempt.lead_in == 5
+}
+
+test "in a full pool, twitches leave the latest attempt, the replay and the favorites alone" {
+  var practice = Mirror.new(Settings { ..small, pool_frames: 36, shortest_attempt: 2s })
+  favorite = film(edit practice, "...xxxxxx...")[0]
+  practice.save(favorite)
+  watched = film(edit practice, "xxxxxx...")[0]
+  practice.replay(watched, beside: favorite)
+  _ = practice.next_view()
+  latest = film(edit practice, "xxxxxx...")[0]
+
+  expect film(edit practice, "x...".repeat(30)).is_empty()
+  expect practice.favorites == [favorite] and practice.latest == latest
+  expect contents(practice, latest) == [19, 20, 21, 22, 23, 24, 25, 26]
+  expect practice.next_view() is some(view) and shown(practice, view.attempt) == 11
+  next = film(edit practice, "xxxxxx...")[0]
+  expect contents(practice, next).size == 8
 }
