@@ -63,6 +63,21 @@ pub fn Detector.observe(edit self, is_moving: Bool) -> Span? {
       and is_still(@moved, span.start - @hold, span.start)
   }
 
+  // It's a twitch exactly if it's short, and what was a twitch before still is.
+  claim if result is some(span) {
+    every shortest: Size {
+      every number in span.start..span.end {
+        @is_in_twitch(number, shortest) == (span.size() < shortest)
+      }
+    }
+  }
+
+  claim every shortest: Size {
+    every number in 0..old @seen {
+      if (old self).is_in_twitch(number, shortest) { @is_in_twitch(number, shortest) }
+    }
+  }
+
   number = @seen
   @seen += 1
   @moved = proof_only(@moved + [is_moving])
@@ -73,6 +88,9 @@ pub fn Detector.observe(edit self, is_moving: Bool) -> Span? {
 
   span = try @attempt
   if @seen - span.end < @hold { return none }
+
+  // It has no whole pause inside it, so no smaller part of it stands alone.
+  prove every end in span.start..span.end { not is_still(@moved, end, end + @hold) }
   @attempt.take()
 }
 
@@ -87,8 +105,24 @@ pub spec fn ends_with_hold(moved: [Bool], hold: Size) -> Bool {
   pause_start > 0 and moved[pause_start - 1] and is_still(moved, pause_start, moved.size)
 }
 
+// Whether a frame is part of a movement that's over, and had fewer frames than `shortest`.
+pub spec fn Detector.is_in_twitch(self, number: Int, shortest: Size) -> Bool {
+  opaque
+
+  any start in 0..number + 1 {
+    any end in number + 1..start + shortest { stands_alone(@moved, start, end, @hold) }
+  }
+}
+
+// Whether twitches are all that moved from `start` up to `end`.
+pub spec fn Detector.has_only_twitches(self, start: Int, end: Int, shortest: Size) -> Bool {
+  every number in max(start, 0)..min(end, @moved.size) {
+    if @moved[number] { @is_in_twitch(number, shortest) }
+  }
+}
+
 // Whether the frames from `start` up to `end` have a whole pause on each side.
-pub spec fn stands_alone(moved: [Bool], start: Int, end: Int, hold: Size) -> Bool {
+spec fn stands_alone(moved: [Bool], start: Int, end: Int, hold: Size) -> Bool {
   end + hold <= moved.size
     and is_still(moved, start - hold, start)
     and is_still(moved, end, end + hold)

@@ -6,7 +6,7 @@ pub module
 must only panic explicitly
 
 import ./attempt as handles
-import ./detector { Detector, Span, ends_with_hold, is_still, stands_alone }
+import ./detector { Detector, Span, ends_with_hold, is_still }
 import ./movement { Gauge, changed_pixels, changes, strays_are_changes }
 import ./pool { Pool }
 import ./replay as playback { Replay, replay_length }
@@ -452,6 +452,16 @@ fn newest_movement(pool: Pool, still_since: Int, gauge: Gauge) -> Int {
 
   claim never panics
   claim never allocates
+  claim result
+    == if pool.recorded < 2 {
+      0
+    } else {
+      newest = pool.filmed[pool.recorded - 1]
+      max(
+        changes(pool.filmed[pool.recorded - 2], newest, gauge.noise, newest.size),
+        gauge.strays(pool.filmed[still_since], newest, gauge.height),
+      )
+    }
 
   if pool.recorded < 2 { return 0 }
   newest = pool.pixels(pool.recorded - 1) else panic("the ring has the last two frames")
@@ -490,20 +500,12 @@ spec fn Mirror.stays_put(self, since: Int) -> Bool {
   every later in since + 1..@pool.recorded { @looks_like(since, later) }
 }
 
-// Whether a frame is part of a movement that's over, and was too short to be an attempt.
 spec fn Mirror.is_in_twitch(self, number: Int) -> Bool {
-  any start in 0..number + 1 {
-    any end in number + 1..start + @plan.shortest_attempt {
-      stands_alone(@detector.moved, start, end, @plan.hold)
-    }
-  }
+  @detector.is_in_twitch(number, @plan.shortest_attempt)
 }
 
-// Whether twitches are all that moved from `start` up to `end`.
 spec fn Mirror.has_only_twitches(self, start: Int, end: Int) -> Bool {
-  every number in max(start, 0)..min(end, @detector.moved.size) {
-    if @detector.moved[number] { @is_in_twitch(number) }
-  }
+  @detector.has_only_twitches(start, end, @plan.shortest_attempt)
 }
 
 internal spec fn Mirror.frame_size(self) -> Int { @pool.frame_size }
