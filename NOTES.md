@@ -2,30 +2,28 @@
 
 ## Open questions
 - **Is a quick sway within the setting still a pause?** Rule 1 reads that way, but the comparison with the frame just before was to stay as it is. So a sharp edge that jumps a whole pixel between two frames is movement, whatever `sway` is. Allowing for it there too would hide a finger that moves by less than `sway`.
-- **How much room is "too little"?** SPEC.md doesn't say. Live recording keeps room for the longest attempt with its lead-in and its closing pause, for the latest attempt, and for one replay. Favorites may have all the rest.
-- **What if an attempt outlasts its room?** A fixed pool can't keep all of it, and a short pause mustn't split it. It stays one attempt, its end is kept, and it's reported as too long.
-- **Should favorites outlast the program?** SPEC.md speaks of them as frames in the pool, so they're kept in memory only.
-- **Does rule 5 reach across mirrors?** A handle is just frame numbers, so given to another mirror it can show, replay or save some other sign. An app could do that by keeping handles when the hold time is changed, since that takes a new mirror. It's taken to be the caller's mistake, and isn't checked. Checking would need an id for each mirror, from the caller or from the Random port.
-- **Should a camera's outage end an attempt?** Failed frames don't count as time, so signing before and after even a minute's outage is one attempt, and replays with no gap. Counting them as a pause could split a sign that went on unseen.
-- **What if the camera doesn't fill its buffer?** The rest still has an older picture, which is recorded as if it were new, and can start an attempt. It's taken to be the caller's mistake. Clearing the buffer first would hide the old picture, but would still look like movement.
+- **Should the default `shortest_attempt` give way to a shorter `longest_attempt`?** It doesn't, so a `longest_attempt` under 200ms is refused, by the name `shortest_attempt`, unless that's lowered too.
 
 ## Rules that must always hold
 1. If I pause for less than the hold time, it's still one attempt, and moving slowly isn't pausing, so long as I go further than the sway. If I pause for that long it's over, even if I sway within the setting.
 2. What I'm watching, and what I've saved, is never recorded over.
 3. A replay shows every frame of my attempt, in the order that I signed it, at any speed.
 4. The camera always has room for my next attempt and its lead-in. A save that would take that room is refused, and changes nothing.
-5. A frame is never copied, and its handle never shows me some other frame.
+5. A frame is never copied, and its handle never shows me some other frame. A handle is good only with the mirror that it came from, which nothing checks.
 6. A movement that's too short to be an attempt never costs me the sign before it.
 
 ## Other rules
+- Live recording keeps room for the longest attempt with its lead-in and its closing pause, for the latest attempt, and for one replay. Favorites may have all the rest, and are kept in memory only.
 - A twitch that comes less than a hold after a sign, or before one, is part of that attempt.
 - The first frame never moves, since there's nothing to compare it with.
 - An attempt's frames end with its last movement. The pause that ends it isn't replayed.
-- An attempt that's too long keeps its last `lead_in` + `longest_attempt` frames, or fewer if they'd reach into the attempt before. It can be replayed and saved like any other.
+- An attempt that's too long stays one attempt, and is reported as too long. It keeps its last `lead_in` + `longest_attempt` frames, or fewer if they'd reach into the attempt before. It can be replayed and saved like any other.
 - A new attempt doesn't interrupt a replay. The caller chooses when to replay it.
 - A replay that's over keeps its frames until it's stopped or replaced, so it can still be watched again or saved.
 - Side by side, the two first movements come together. The side with less lead-in waits on its first frame, and the shorter side rests on its last. An attempt that was too long to keep its first movement lines up by its first frame.
 - Saving an attempt twice takes room once.
 - A favorite can't be forgotten while it's beside a replay. If it's the attempt that's being replayed, it can, and the replay goes on.
-- If the camera fails, that frame isn't recorded, and doesn't count toward a pause.
+- If the camera fails, that frame isn't recorded, and doesn't count as time, however many fail. So signing before and after an outage can be one attempt, which replays with no gap.
+- A camera has to fill its whole buffer, and the pool has to fit in memory. Neither is checked.
+- Moving the simulated hand in 0 frames does nothing.
 - Settings are fixed when the mirror is made. A new hold time takes a new mirror, which starts with no favorites.

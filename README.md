@@ -47,7 +47,7 @@ demo/main.stet is a longer session, which draws the live picture, the replay and
 | `save(attempt)`, `forget(favorite)` | Add to `favorites`, or remove from it. `room_to_save()` says how many more frames fit. |
 | `pixels(frame)` | Lends a frame's pixels. Handles come from a view, from `live()` or from `attempt.frame(i)`. |
 
-A frame has one byte of brightness for each pixel. To show it as a mirror would, flip it as you draw. The latest attempt, the one that's being replayed and the favorites are *kept*, and only those can be replayed or saved. Use a handle only with the mirror that it came from.
+A frame has one byte of brightness for each pixel. To show it as a mirror would, flip it as you draw. The latest attempt, the one that's being replayed and the favorites are *kept*, and only those can be replayed or saved.
 
 | Setting | Default | |
 |-|-|-|
@@ -63,12 +63,24 @@ A frame has one byte of brightness for each pixel. To show it as a mirror would,
 
 The last three have only been tried with simulated pictures, so watch `practice.movement` as you choose them for a real camera.
 - Pixels can't always tell a sway from a slow hand. A hand that goes no further than `sway` in a whole `hold` counts as paused, and so does one that changes fewer than `min_movement` pixels beyond that. Lower `min_movement` for smaller frames.
-- `sway` is measured from the earlier frame, and not from the middle of the sway. Swaying a pixel each way can take a `sway` of 2.
+- `sway` is measured from the earlier frame, and not from the middle of the sway. So it has to cover all of the drift in one `hold`, and swaying a pixel each way can take a `sway` of 2 if the figure's edges are sharp.
 - It doesn't apply from one frame to the next, so a quick sway of a sharp edge is still movement. So is a change of light.
 
+### Limits
+- A movement that's shorter than `shortest_attempt` is dropped even if it was a very quick sign. Two twitches with less than a `hold` between them are one movement, which may be long enough to be an attempt.
+- An attempt that outlasts `longest_attempt` isn't split. It's reported as `too_long`, and may lose its beginning.
+- Favorites can't have live recording's room. They're kept in memory only, and go when the mirror does.
+- A handle is good only with the mirror that it came from. Nothing checks that, and another mirror may show or save some other sign for it.
+- Failed frames don't count as time, however many there are, so signing before and after an outage can be one attempt.
+- Your camera has to fill its whole buffer. What it leaves is an older picture, which is recorded as new and can count as movement.
+- The pool has to fit in memory. One that doesn't isn't refused, and `Mirror.new` runs out of memory.
+- Moving the simulated camera's hand in 0 frames does nothing.
+
 ## What's proved
-- An attempt ends exactly when a pause reaches the hold, and never sooner. `record` answers `signing` from a movement until then, and otherwise `waiting`. Only an attempt's end changes `latest`. Times are rounded up to whole frames, and the count of changed pixels is exact.
-- A slow hand isn't taken for a pause. Every frame of the pause that ends an attempt looks like the attempt's last frame, and `record` only answers `waiting` if the picture looks as it did one `hold` ago. Two frames look alike if fewer than `min_movement` pixels differ by more than `noise`.
+- A movement ends exactly when a pause reaches the hold, and never sooner. `record` answers `signing` from a movement until then, and otherwise `waiting`. Only an attempt's end changes `latest`. Times are rounded up to whole frames, and both counts of changed pixels are exact.
+- A movement is `too_short` exactly when it has fewer frames than `shortest_attempt`. The latest attempt, the replay and the favorites then stay as they were. Any other movement is an attempt.
+- A picture that has only shifted within `sway`, in any direction and with grain up to `noise`, has no changed pixels against the start of the pause. A `sway` of 0 allows for nothing.
+- A slow hand isn't taken for a pause, unless it stays within the sway. Every frame of the pause that ends an attempt looks like the attempt's last frame, and `record` only answers `waiting` if the picture looks as it did one `hold` ago. Two frames look alike if fewer than `min_movement` pixels are more than `noise` outside the range of shades that were within `sway` of them.
 - An attempt that's no longer than `longest_attempt` has all of its movement and its lead-in, however full the pool is. A longer one is `too_long`, and has its last `lead_in` + `longest_attempt` frames. Either stops short at the attempt before, or at the first frame.
 - A frame is recorded unless the camera fails, and a failed one doesn't count toward a pause.
 - A handle finds the picture that the camera wrote for it, or nothing. `live()` always finds the newest picture, and `attempt.frame(i)` always finds that picture of a kept attempt. Only `forget` loses a favorite, and a replay keeps its frames until it's stopped or replaced.
@@ -83,12 +95,12 @@ The last three have only been tried with simulated pictures, so watch `practice.
 ### Where the proofs stop
 - The claims on `record` are proved for the cameras in this package, one of which writes any picture and can fail partway (proved.stet). What your camera copies is up to you.
 - The claims against copying take it that `fill` and `lend`, in slot.stet, are the only ways to the pixels. While the camera has its buffer, they rule out a copy into new memory, but not one into memory that was set aside earlier. They leave out `live`, `is_kept`, `replaying` and `room_to_save`, which can't store or return pixels.
-- Nothing checks that a handle came from this mirror, or that your camera filled the whole buffer.
-- A pool that can be addressed but doesn't fit in memory isn't refused. `Mirror.new` runs out of memory.
 - The counts of frames, recorded and replayed, are checked for overflow at run time.
 
 ## What's only tested
-Which reason a refusal gives, the order of the favorites after one is forgotten, and the simulated camera. tests/model.tests compares the mirror with a model that never forgets a frame, and test/hour.stet checks each replayed frame through an hour of practice.
+Which reason a refusal gives, the order of the favorites after one is forgotten, that a gently swaying figure is paused from one frame to the next, and the simulated camera. tests/model.tests compares the mirror with a model that never forgets a frame, and test/hour.stet checks each replayed frame through an hour of practice.
 
 ## Speed
-At 160 × 120, recording and replaying a frame takes about 4 µs, including the camera's write, and the default pool takes 35 MB. A frame that ends an attempt takes about 9 µs. At 320 × 240 those are 18 µs and 22 µs. bench/main.stet measures them.
+At 160 × 120, recording and replaying a frame takes about 5 µs, including the camera's write, and the default pool takes 35 MB. A frame that ends an attempt takes about 10 µs. At 320 × 240 those are 22 µs and 27 µs. bench/main.stet measures them.
+
+Allowing for a sway takes longer the more of the picture has changed. If all of it has, a frame takes about 20 µs at 160 × 120, and 6 ms at 1920 × 1080 with a `sway` of 8.

@@ -35,7 +35,7 @@ pub fn Camera.new(width: Side, height: Side, seed: Int = 0) -> Camera {
   Camera { width, height, rng: random.new(seed), hand: at_rest.spot(width, height) }
 }
 
-// Adds a straight, steady movement to the end of the script.
+// Adds a straight, steady movement to the end of the script. With 0 frames, it does nothing.
 pub fn Camera.move_hand(edit self, to: Point, frames: Size) {
   start = @script.last() else @hand
   end = to.spot(@width, @height)

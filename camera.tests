@@ -72,6 +72,14 @@ test "a sign that's slow from start to finish is found" {
     and 79 <= attempt.span.end <= 80
 }
 
+test "moving the hand in 0 frames does nothing" {
+  var camera = Camera.new(80, 60)
+  camera.pause(1)
+  camera.move_hand(chin, 0)
+  camera.pause(1)
+  expect camera.frames_left() == 2 and camera.script[1] == camera.script[0]
+}
+
 test "any picture is written in full, whatever the buffer held" (width: u8, height: u8, to: Point) {
   (columns, rows) = (Int(width) % 40 + 1, Int(height) % 40 + 1)
   pictures = [u8(0), 255].map(stale => {

@@ -23,7 +23,7 @@ pub type View = playback.View
 // What the newest frame showed.
 pub type Event =
   | waiting
-  // An attempt is under way, or has paused for less than the hold.
+  // A movement is under way, or has paused for less than the hold.
   | signing
   | finished(Attempt)
   // It finished, but outlasted `longest_attempt`, so its beginning may be missing.
@@ -59,8 +59,8 @@ pub unique type Mirror {
   pool: Pool,
   detector: Detector,
 
-  // How many of the newest frame's pixels changed, since the frame before or over the pause so far,
-  // whichever is more. It can drive a meter for choosing `min_movement`.
+  // How many of the newest frame's pixels changed since the frame before, or beyond a sway over the
+  // pause so far, whichever is more. It can drive a meter for choosing `min_movement`.
   pub readonly movement: Int = 0,
 
   // The attempt that finished last. It's kept until the next one finishes.
@@ -163,7 +163,7 @@ pub fn Mirror.new(settings: Settings) -> Mirror fails BadSettings {
 pub fn Mirror.record<E>(edit self, capture: fn(edit [u8]) fails E) -> Event fails E {
   spec clip_size = old @plan.lead_in + old @plan.longest_attempt
 
-  // No frame is copied. Pixels are only read by `newest_movement`, which has nowhere to put them.
+  // No frame is copied. Pixels are only read by `newest_movement`, which has nowhere to keep them.
   claim never uses Slot.lend except [capture, newest_movement]
 
   claim @favorites == old @favorites and identical(@playing, old @playing)
