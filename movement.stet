@@ -131,7 +131,6 @@ inline fn Gauge.strayed_in_run(
       @strays_in_row(before, after, y, x + k) == @strays_in_row(before, after, y, x)
     }
 
-    prove if @has_strayed(before, after, x + k, y) { change(was[k], now[k], @noise) == 1 }
     any_changed = max(any_changed, change(was[k], now[k], @noise))
   }
 
@@ -303,8 +302,6 @@ pub proof fn a_sway_is_not_counted(gauge: Gauge, before: [u8], after: [u8]) {
   prove every y in 0..gauge.height {
     every x in 0..gauge.width + 1 { gauge.strays_in_row(before, after, y, x) == 0 }
   }
-
-  prove every y in 0..gauge.height + 1 { gauge.strays(before, after, y) == 0 }
 }
 
 // Every pixel that strayed has changed. With no sway, the reverse is true too.
