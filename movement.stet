@@ -80,7 +80,7 @@ inline fn change(before: u8, after: u8, noise: u8) -> u8 {
 
 // Counts the pixels that changed by more than a sway explains.
 pub simd fn Gauge.strayed_pixels(self, before: [u8], after: [u8]) -> Int {
-  proved require before.size == @width * @height, after.size == before.size
+  require before.size == @width * @height, after.size == before.size
 
   claim result == @strays(before, after, @height)
 
