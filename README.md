@@ -79,7 +79,7 @@ The last three have only been tried with simulated pictures, so watch `practice.
 ## What's proved
 - A movement ends exactly when a pause reaches the hold, and never sooner. `record` answers `signing` from a movement until then, and otherwise `waiting`. Only an attempt's end changes `latest`. Times are rounded up to whole frames, and both counts of changed pixels are exact.
 - A movement is `too_short` exactly when it has fewer frames than `shortest_attempt`. The latest attempt, the replay and the favorites then stay as they were. Any other movement is an attempt.
-- A picture that has only shifted within `sway`, in any direction and with grain up to `noise`, has no changed pixels against the start of the pause. A `sway` of 0 allows for nothing.
+- A picture that has only shifted within `sway`, in any direction and with grain up to `noise`, has no changed pixels against the start of the pause, so long as nothing new has come into view. With a `sway` of 0, each pixel is only compared with itself.
 - A slow hand isn't taken for a pause, unless it stays within the sway. Every frame of the pause that ends an attempt looks like the attempt's last frame, and `record` only answers `waiting` if the picture looks as it did one `hold` ago. Two frames look alike if fewer than `min_movement` pixels are more than `noise` outside the range of shades that were within `sway` of them.
 - An attempt that's no longer than `longest_attempt` has all of its movement and its lead-in, however full the pool is. A longer one is `too_long`, and has its last `lead_in` + `longest_attempt` frames. Either stops short at the attempt before, or at the first frame.
 - A frame is recorded unless the camera fails, and a failed one doesn't count toward a pause.
