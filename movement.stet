@@ -297,7 +297,7 @@ pub proof fn a_sway_is_not_counted(gauge: Gauge, before: [u8], after: [u8]) {
     }
   }
 
-  claim gauge.strayed_pixels(before, after) == 0
+  claim gauge.strays(before, after, gauge.height) == 0
 
   prove every y in 0..gauge.height {
     every x in 0..gauge.width + 1 { gauge.strays_in_row(before, after, y, x) == 0 }
