@@ -1,27 +1,34 @@
 # Notes
 
 ## Open questions
-- **Is a quick sway within the setting still a pause?** Rule 1 reads that way, but the comparison with the frame just before was to stay as it is. So a sharp edge that jumps a whole pixel between two frames is movement, whatever `sway` is. Allowing for it there too would hide a finger that moves by less than `sway`.
-- **Should the default `shortest_attempt` give way to a shorter `longest_attempt`?** It doesn't, so a `longest_attempt` under 200ms is refused, by the name `shortest_attempt`, unless that's lowered too.
+None.
 
 ## Rules that must always hold
-1. If I pause for less than the hold time, it's still one attempt, and moving slowly isn't pausing, so long as I go further than the sway. If I pause for that long it's over, even if I sway within the setting.
+1. If I pause for less than the hold time, it's still one attempt, and moving slowly isn't pausing, so long as I go further than the sway. If I pause for that long it's over, even if I sway gently within the setting. A quick sway of a sharp edge is movement, whatever the setting.
 2. What I'm watching, and what I've saved, is never recorded over.
 3. A replay shows every frame of my attempt, in the order that I signed it, at any speed.
-4. The camera always has room for my next attempt and its lead-in. A save that would take that room is refused, and changes nothing.
-5. A frame is never copied, and its handle never shows me some other frame. A handle is good only with the mirror that it came from, which nothing checks.
+4. The camera always has room for my next attempt and its lead-in. A save or an import that would take that room is refused, and changes nothing.
+5. A frame is never copied, and its handle, imported or not, never shows me some other frame. A handle is good only with the mirror that it came from, which nothing checks.
 6. A movement that's too short to be an attempt never costs me the sign before it.
+7. A sign that I export comes back exactly as it was. An import that's refused or fails leaves no part of a sign behind.
+8. Importing never disturbs what I'm signing, watching or have saved. It isn't time or movement, and only old frames that no attempt could still need may leave the pool sooner.
 
 ## Other rules
-- Live recording keeps room for the longest attempt with its lead-in and its closing pause, for the latest attempt, and for one replay. Favorites may have all the rest, and are kept in memory only.
+- Live recording keeps room for the longest attempt with its lead-in and its closing pause, for the latest attempt, and for one replay. Favorites, saved or imported, may have all the rest.
 - A twitch that comes less than a hold after a sign, or before one, is part of that attempt.
+- The default `shortest_attempt` doesn't give way to a shorter `longest_attempt`. So one under 200ms is refused, by the name `shortest_attempt`, unless that's lowered too.
 - The first frame never moves, since there's nothing to compare it with.
 - An attempt's frames end with its last movement. The pause that ends it isn't replayed.
 - An attempt that's too long stays one attempt, and is reported as too long. It keeps its last `lead_in` + `longest_attempt` frames, or fewer if they'd reach into the attempt before. It can be replayed and saved like any other.
 - A new attempt doesn't interrupt a replay. The caller chooses when to replay it.
 - A replay that's over keeps its frames until it's stopped or replaced, so it can still be watched again or saved.
 - Side by side, the two first movements come together. The side with less lead-in waits on its first frame, and the shorter side rests on its last. An attempt that was too long to keep its first movement lines up by its first frame.
-- Saving an attempt twice takes room once.
+- Saving an attempt twice takes room once, and leaves its name alone. Importing a sign twice makes two favorites.
+- A name is 1 to 100 bytes of UTF-8, compared exactly. Naming is refused for a non-favorite, then a bad name, then a name that another favorite has.
+- Only a favorite has a name. Forgetting it frees the name, even if it's still kept, and it's unnamed if it's then exported or saved again.
+- Any kept attempt can be exported, which changes nothing.
+- An import adds a new last favorite, with the stored frames, lead-in and name, or a name that the app gives instead. It reads nothing past the sign's end. Of its refusals, the first that applies is given: a damaged header or stored name, a mismatch, too long, a bad or taken name, no room, and then damage to the rest.
+- If the app's reading or writing fails, that failure is passed on.
 - A favorite can't be forgotten while it's beside a replay. If it's the attempt that's being replayed, it can, and the replay goes on.
 - If the camera fails, that frame isn't recorded, and doesn't count as time, however many fail. So signing before and after an outage can be one attempt, which replays with no gap.
 - A camera has to fill its whole buffer, and the pool has to fit in memory. Neither is checked.
