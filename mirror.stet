@@ -8,6 +8,7 @@ must only panic explicitly
 import ./attempt as handles
 import ./detector { Detector, Span, ends_with_hold, is_still }
 import ./movement { Gauge, changed_pixels, changes, strays_are_changes }
+import ./names { Name, Names, max_name_size }
 import ./pool { Pool }
 import ./replay as playback { Replay, replay_length }
 import ./settings as setup
@@ -40,6 +41,9 @@ pub type Refusal =
   | beside_replay
   // Saving would leave live recording short by this many frames.
   | no_room(Int)
+  // A name is 1 to 100 bytes.
+  | bad_name
+  | name_taken
 
 Refusal is Shown {
   fn text(self) -> Text {
@@ -49,6 +53,8 @@ Refusal is Shown {
       :beside_replay => "that favorite is beside the attempt that's being replayed"
       :no_room(frames) =>
         "saving would leave live recording {frames.with_noun("frame", "frames")} short"
+      :bad_name => "a name has to be 1 to {max_name_size} bytes"
+      :name_taken => "another favorite has that name"
     }
   }
 }
@@ -70,6 +76,7 @@ pub unique type Mirror {
   // In the order that they were saved.
   pub readonly favorites: List<Attempt> = [],
   saved_frames: Size = 0,
+  names: Names = Names.new(),
 }
   claim @pool.capacity() == @plan.pool_frames and @pool.frame_size == @plan.frame_size
   claim @detector.hold == @plan.hold and @detector.seen == @pool.recorded
@@ -98,6 +105,9 @@ pub unique type Mirror {
   }
   claim if @playing?.beside is some(favorite) { @favorites.has(favorite) }
 
+  // Only a favorite has a name.
+  claim every attempt: Attempt { @favorites.has(attempt) or @names.get(attempt) is none }
+
   // No frame is kept for nothing, and the favorites stay within their room.
   claim @pool.kept <= frames_held(@latest, @playing?.attempt, @favorites)
   claim @saved_frames == frames_in(@favorites) and @saved_frames <= @plan.room_for_favorites()
@@ -125,6 +135,9 @@ pub unique type Mirror {
 
   // Only `save` adds one.
   claim every pub method except [save, forget] { @favorites == old @favorites }
+
+  // A name stays until its favorite is renamed or forgotten.
+  claim every pub method except [set_name, forget] { identical(@names, old @names) }
 
   // A replay keeps its frames, even once it's over, until it's stopped or replaced.
   claim every pub method except [replay, stop_replay] {
@@ -392,8 +405,8 @@ pub fn Mirror.room_to_save(self) -> Int {
   @plan.room_for_favorites() - @saved_frames
 }
 
-// Gives a favorite's room back. If it's the latest attempt, or is being replayed, it's still kept
-// as that.
+// Gives a favorite's room back, and frees its name. If it's the latest attempt, or is being
+// replayed, it's still kept as that.
 pub fn Mirror.forget(edit self, favorite: Attempt) fails Refusal {
   claim never allocates
   claim fails == (not (old @favorites).has(favorite) or old @playing?.beside == favorite)
@@ -401,6 +414,7 @@ pub fn Mirror.forget(edit self, favorite: Attempt) fails Refusal {
   claim if succeeds {
     every other: Attempt {
       @favorites.has(other) == ((old @favorites).has(other) and other != favorite)
+        and @name_of(other) == if other == favorite { none } else { (old self).name_of(other) }
     }
   }
 
@@ -408,7 +422,48 @@ pub fn Mirror.forget(edit self, favorite: Attempt) fails Refusal {
   if @playing is some(replay) and replay.beside == favorite { fail :beside_replay }
   _ = @favorites.remove(at)
   @saved_frames -= favorite.size()
+  @names.remove(favorite)
   if not is_held(favorite, @latest, @playing, @favorites) { @pool.release(favorite.span) }
+}
+
+// Names a favorite, or renames it.
+pub fn Mirror.set_name(edit self, favorite: Attempt, name: Str) fails Refusal {
+  claim if not (old @favorites).has(favorite) {
+    fails :not_a_favorite
+  } else if not 1 <= name.size <= 100 {
+    fails :bad_name
+  } else if (old self).favorite_named(name) is some(other) and other != favorite {
+    fails :name_taken
+  } else {
+    succeeds and @name_of(favorite) == name
+  }
+
+  claim if fails { identical(self, old self) }
+  claim every other: Attempt {
+    other == favorite or @name_of(other) == (old self).name_of(other)
+  }
+
+  if not @favorites.has(favorite) { fail :not_a_favorite }
+  if @name_of(favorite) == name { return }
+  @names.put(favorite, @free_name(name))
+}
+
+// Returns none unless it's a favorite that has a name.
+pub fn Mirror.name_of(self, favorite: Attempt) -> Str? { @names.get(favorite) }
+
+pub fn Mirror.favorite_named(self, name: Str) -> Attempt? {
+  claim every attempt: Attempt {
+    (result == attempt) == (@favorites.has(attempt) and @name_of(attempt) == name)
+  }
+
+  @names.find(name)
+}
+
+// Refuses a name that's bad, or that a favorite already has.
+fn Mirror.free_name(self, name: Str) -> Name fails Refusal {
+  valid = Name.of(name) else fail :bad_name
+  if @names.find(name) is not none { fail :name_taken }
+  valid
 }
 
 fn Mirror.set_replay(edit self, replay: Replay?) {
