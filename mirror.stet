@@ -13,6 +13,7 @@ import ./pool { Pool }
 import ./replay as playback { Replay, replay_length }
 import ./settings as setup
 import ./slot { Slot }
+import ./stored { Header, Writer }
 
 pub type Attempt = handles.Attempt
 pub type BadSettings = setup.BadSettings
@@ -457,6 +458,30 @@ pub fn Mirror.favorite_named(self, name: Str) -> Attempt? {
   }
 
   @names.find(name)
+}
+
+// Hands `write` a kept attempt's stored form, in pieces. Each frame is a piece, which is lent from
+// the pool. If `write` fails, its failure is passed on.
+pub fn Mirror.export_sign<E>(self, attempt: Attempt, write: fn([u8]) fails E) fails Refusal | E {
+  if not @is_kept(attempt) { fail :not_kept }
+  name = @name_of(attempt) else ""
+  header = Header {
+    width: u64(@plan.gauge.width),
+    height: u64(@plan.gauge.height),
+    frames_per_second: u64(@plan.frames_per_second),
+    frames: u64(attempt.size()),
+    lead_in: u64(attempt.lead_in),
+    name_size: u8(name.size),
+  }
+
+  var writer = Writer.new()
+  writer.put(header.bytes(), write)
+  if not name.is_empty() { writer.put(name, write) }
+  for number in attempt.span.start..attempt.span.end {
+    writer.put(@pool.pixels(number) else panic("a kept attempt is in the pool"), write)
+  }
+
+  writer.put_checksum(write)
 }
 
 // Refuses a name that's bad, or that a favorite already has.

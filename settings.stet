@@ -51,6 +51,7 @@ BadSettings is Shown {
 // Settings that have been checked. Each length of time is a count of frames.
 internal data Plan {
   frame_size: Size,
+  frames_per_second: Int,
   pool_frames: Size,
   hold: Size,
   lead_in: Size,
@@ -60,6 +61,7 @@ internal data Plan {
   min_movement: Size,
 }
   where frame_size == gauge.width * gauge.height
+    and frames_per_second >= 1
     and hold >= 1
     and longest_attempt >= 1
     and shortest_attempt <= longest_attempt
@@ -92,6 +94,7 @@ internal fn Settings.plan(self) -> Plan fails BadSettings {
 
   Plan {
     frame_size,
+    frames_per_second: @frames_per_second,
     pool_frames: @pool_frames,
     hold: Size(hold),
     lead_in: Size(lead_in),
@@ -149,6 +152,7 @@ internal spec fn Plan.follows(self, settings: Settings) -> Bool {
     and is_rounded_up(@longest_attempt, settings.longest_attempt, rate)
     and is_rounded_up(@shortest_attempt, settings.shortest_attempt, rate)
     and @frame_size == settings.width * settings.height
+    and @frames_per_second == rate
     and @pool_frames == settings.pool_frames
     and @gauge.width == settings.width
     and @gauge.height == settings.height
