@@ -2,8 +2,9 @@
 
 must only panic explicitly
 
-// The frames from `start` up to, but not including, `end`.
-pub data Span { start: Int, end: Int } where 0 <= start < end
+// The frames from `start` up to, but not including, `end`. They're all the camera's, or all
+// imported ones, whose numbers are negative.
+pub data Span { start: Int, end: Int } where 0 <= start < end or Int.min_value() < start < end <= 0
 
 pub fn Span.size(self) -> Int { @end - @start }
 
@@ -20,7 +21,8 @@ pub type Detector {
 } where hold >= 1 and seen >= 0
   claim @moved.size == @seen
   claim if @attempt is some(span) {
-    span.end <= @seen < span.end + @hold
+    span.start >= 0
+      and span.end <= @seen < span.end + @hold
       and @moved[span.start]
       and is_still(@moved, span.start - @hold, span.start)
       and @moved[span.end - 1]

@@ -303,7 +303,7 @@ pub fn Mirror.live(self) -> Frame? {
 pub fn Mirror.pixels(self, frame: Frame) -> [u8]? {
   claim never allocates
   claim if result is some(pixels) {
-    pixels == @pool.filmed[frame.number] and pixels.size == @plan.frame_size
+    pixels == @pool.picture(frame.number) and pixels.size == @plan.frame_size
   }
 
   claim every attempt: Attempt {
@@ -592,6 +592,9 @@ internal spec fn Mirror.frame_size(self) -> Int { @pool.frame_size }
 
 // Every picture so far, whether or not it's still in the pool.
 internal spec fn Mirror.filmed(self) -> [List<u8>] { @pool.filmed }
+
+// What a frame showed when it was filmed or imported.
+internal spec fn Mirror.picture(self, number: Int) -> [u8] { @pool.picture(number) }
 
 // How many frames the kept attempts have, counting each attempt once.
 spec fn frames_held(latest: Attempt?, replayed: Attempt?, favorites: [Attempt]) -> Int {

@@ -1,10 +1,13 @@
 // A fixed set of frame buffers, in one table that has two parts:
 //
-//   slots[..kept]   the frames that are kept, in the order that they were recorded
+//   slots[..kept]   the frames that are kept, in the order of their numbers
 //   slots[kept..]   the ring, where each new frame takes the place of the oldest
 //
 // Recording only writes to the ring. To keep some frames, or to release them, the table is rotated
 // so that their slots change sides. That moves pointers, and the pixels stay where they are.
+//
+// Imported frames are numbered downward from -1, so that they take none of the camera's numbers.
+// They're written to the slots that the ring can spare, and then kept.
 
 must only panic explicitly
 
@@ -23,18 +26,22 @@ pub unique type Pool {
   pub readonly oldest: Int = 0,
   pub readonly recorded: Int = 0,
 
-  // What the camera wrote for each frame so far.
+  // The lowest number that a frame has had.
+  pub readonly lowest: Int = 0,
+
+  // What the camera wrote for each frame so far, and what was imported for each from `lowest` up.
   pub readonly filmed: ProofOnly<List<List<u8>>> = proof_only([]),
+  pub readonly imported: ProofOnly<List<List<u8>>> = proof_only([]),
 }
   where kept <= head < slots.size
-    and 0 <= oldest <= recorded
+    and lowest <= 0 <= oldest <= recorded
     and recorded - oldest < slots.size - kept
-  claim @filmed.size == @recorded
+  claim @filmed.size == @recorded and @imported.size == -@lowest
   claim every slot in @slots { slot.picture().size == @frame_size }
 
-  // The kept frames are as they were filmed, and in order.
+  // The kept frames are as they were filmed or imported, and in order.
   claim every i in 0..@kept {
-    0 <= @slots[i].number < @oldest and @slots[i].picture() == @filmed[@slots[i].number]
+    @lowest <= @slots[i].number < @oldest and @slots[i].picture() == @picture(@slots[i].number)
   }
 
   claim every j in 0..@kept {
@@ -85,7 +92,7 @@ pub fn Pool.record<E>(edit self, fill: fn(edit [u8]) fails E) fails E {
 pub fn Pool.pixels(self, number: Int) -> [u8]? {
   claim (result is not none) == (@oldest <= number < @recorded or @keeps(number))
   claim if result is some(pixels) {
-    0 <= number < @recorded and pixels == @filmed[number] and pixels.size == @frame_size
+    @lowest <= number < @recorded and pixels == @picture(number) and pixels.size == @frame_size
   }
 
   if @oldest <= number < @recorded { return @slots[@ring_index(number)].lend() }
@@ -137,6 +144,43 @@ pub fn Pool.release(edit self, span: Span) {
   prove every i in start..@kept { @slots[i].number == (old @slots)[i + size].number }
 }
 
+// Has `fill` write some frames straight into the slots that the ring would reuse next, and the ring
+// forgets what was in them. Nothing can find the new frames until `keep_spare` is called.
+pub fn Pool.fill_spare<E>(edit self, count: Size, fill: fn(edit [u8]) fails E) fails E {
+  require count < @ring_size()
+
+  claim @has_shape_of(old self) and @kept == old @kept
+  claim @oldest == max(old @oldest, @recorded - (@capacity() - @kept - count - 1))
+  claim every number: Int { @keeps(number) == (old self).keeps(number) }
+  claim if succeeds { @has_spare(count) }
+
+  if @lowest <= Int.min_value() + count { panic("fewer than 2^63 frames are ever imported") }
+  @slots[@kept..].rotate_left(@head - @kept)
+  @head = @kept
+  @oldest = max(@oldest, @recorded - (@ring_size() - count - 1))
+  for i in 0..count { @slots[@kept + i].fill(@lowest - count + i, fill) }
+}
+
+// Keeps the frames that `fill_spare` has just written, and returns their numbers.
+pub fn Pool.keep_spare(edit self, count: Size) -> Span {
+  proved require count >= 1 and @has_spare(count)
+
+  claim @has_shape_of(old self) and @kept == old @kept + count
+  claim result.start == @lowest and result.end == old @lowest and result.size() == count
+  claim @imported == (old self).spare_pictures(count) + old @imported
+  claim every number: Int {
+    @keeps(number) == ((old self).keeps(number) or result.start <= number < result.end)
+  }
+
+  span = Span { start: @lowest - count, end: @lowest }
+  @imported = proof_only(@spare_pictures(count) + @imported)
+  @slots[..@kept + count].rotate_left(@kept)
+  @kept += count
+  @head = @kept
+  @lowest = span.start
+  span
+}
+
 fn Pool.ring_index(self, number: Int) -> Size {
   require @oldest <= number < @recorded
 
@@ -154,6 +198,11 @@ fn Pool.kept_before(self, number: Int) -> Size {
 
 // The claims are written in terms of these definitions, which are never compiled.
 
+// What a frame showed when it was filmed or imported.
+pub spec fn Pool.picture(self, number: Int) -> [u8] {
+  if number >= 0 { @filmed.get(number) else [] } else { @imported.get(number - @lowest) else [] }
+}
+
 pub spec fn Pool.keeps(self, number: Int) -> Bool {
   any i in 0..@kept { @slots[i].number == number }
 }
@@ -164,6 +213,20 @@ pub spec fn Pool.keeps_all(self, span: Span) -> Bool {
 
 pub spec fn Pool.has_shape_of(self, other: Pool) -> Bool {
   @slots.size == other.slots.size and @frame_size == other.frame_size
+}
+
+// Whether the ring begins with this many slots that it can do without, which have the next numbers.
+pub spec fn Pool.has_spare(self, count: Int) -> Bool {
+  @head == @kept
+    and @recorded - @oldest < @slots.size - @kept - count
+    and @lowest - count > Int.min_value()
+    and every i in @kept..@kept + count { @slots[i].number == @lowest - count + i - @kept }
+}
+
+pub spec fn Pool.spare_pictures(self, count: Int) -> [List<u8>] {
+  require 0 <= count <= @slots.size - @kept
+
+  @slots[@kept..@kept + count].map(slot => slot.picture())
 }
 
 // How many frames ago a slot of the ring was last at the head.

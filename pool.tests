@@ -6,10 +6,19 @@ fn Pool.film(edit self, count: Int) {
   }
 }
 
+// Writes the next frames to be imported, in the same way.
+fn Pool.write_spare(edit self, count: Size) {
+  var number = @lowest - count
+  @fill_spare(count, (edit pixels) => {
+    pixels.fill(u8.wrap(number))
+    number += 1
+  })
+}
+
 // The frames that can be found. Each has to show what was recorded.
 fn Pool.frames(self) -> List<Int> {
   var found = List<Int>()
-  for number in -1..=@recorded {
+  for number in @lowest - 9..=@recorded {
     pixels = @pixels(number) else continue
     expect pixels == [u8.wrap(number)]
     found.push(number)
@@ -60,7 +69,30 @@ test "a camera that fails halfway spoils nothing" {
   expect pool.frames() == [3, 4] and pool.recorded == 5
 }
 
-type Step = film(u8) | keep(u8, u8) | release(u8)
+test "imported frames take the place of the ring's oldest, wherever its head is" {
+  var pool = Pool.new(7, 1)
+  pool.film(1)
+  pool.keep(Span { start: 0, end: 1 })
+  end = each(6..13)
+  pool.film(end - 1)
+  pool.write_spare(3)
+  expect pool.frames() == [0, end - 2, end - 1]
+  expect pool.keep_spare(3) == Span { start: -3, end: 0 }
+  expect pool.frames() == [-3, -2, -1, 0, end - 2, end - 1]
+  pool.film(20)
+  expect pool.frames() == [-3, -2, -1, 0, end + 18, end + 19]
+}
+
+test "an imported frame's number isn't used again" {
+  var pool = Pool.new(4, 1)
+  pool.write_spare(2)
+  pool.release(pool.keep_spare(2))
+  pool.write_spare(2)
+  _ = pool.keep_spare(2)
+  expect pool.frames() == [-4, -3]
+}
+
+type Step = film(u8) | keep(u8, u8) | release(u8) | bring_in(u8, Bool)
 
 test "it agrees with plain lists of frame numbers" (steps: List<Step>) {
   capacity = 12
@@ -82,6 +114,16 @@ test "it agrees with plain lists of frame numbers" (steps: List<Step>) {
       :release(pick) => if not spans.is_empty() {
         span = spans.remove(Int(pick) % spans.size)
         pool.release(Span { start: span[0], end: span[0] + span.size })
+      }
+      :bring_in(size, is_kept) => {
+        room = capacity - spans.sum(span => span.size) - 1
+        count = Int(size) % (room + 1)
+        pool.write_spare(count)
+        ring = ring.last_items(room - count)
+        if is_kept and count > 0 {
+          start = pool.keep_spare(count).start
+          spans.insert(0, List.filled_by(count, i => start + i))
+        }
       }
     }
 

@@ -39,7 +39,7 @@ pub proof fn handles_show_the_attempt(practice: Mirror, attempt: Attempt, index:
 
   claim attempt.frame(index) is some(frame)
     and practice.pixels(frame) is some(pixels)
-    and pixels == practice.filmed()[attempt.span.start + index]
+    and pixels == practice.picture(attempt.span.start + index)
 }
 
 // What a caller might do between one view and the next.

@@ -8,7 +8,7 @@ pub unique type Slot { pub readonly number: Int, pixels: List<u8> }
 
 pub fn Slot.new(size: Size) -> Slot { Slot { number: 0, pixels: List.filled(size, u8(0)) } }
 
-// Has the camera write a frame in place.
+// Has the camera, or an import, write a frame in place.
 pub fn Slot.fill<E>(edit self, number: Int, capture: fn(edit [u8]) fails E) fails E {
   capture(edit @pixels[..])
   @number = number
