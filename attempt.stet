@@ -5,7 +5,8 @@ must only panic explicitly
 import ./detector { Span }
 import ./settings { Plan }
 
-// Refers to one frame. A mirror numbers its frames from 0, and never uses a number twice.
+// Refers to one frame. A mirror numbers the camera's frames from 0, gives imported ones negative
+// numbers, and never uses a number twice.
 pub data Frame { number: Int }
 
 // Refers to the frames of one attempt: its lead-in, and then all from its first movement to its
@@ -41,6 +42,12 @@ internal fn Attempt.ends_by(self, offset: Int) -> Bool { offset >= @size() - @le
 // first frame, and after its end it rests on its last.
 internal fn Attempt.nearest_frame(self, offset: Int) -> Frame {
   Frame { number: @span.start + @lead_in + offset.clamp(-@lead_in, @size() - @lead_in - 1) }
+}
+
+internal fn Attempt.imported(span: Span, lead_in: Size) -> Attempt {
+  require lead_in < span.size()
+
+  Attempt { span, lead_in }
 }
 
 // Adds the lead-in to a stretch of movement. It doesn't reach back past `earliest`, and if the

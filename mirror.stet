@@ -13,7 +13,7 @@ import ./pool { Pool }
 import ./replay as playback { Replay, replay_length }
 import ./settings as setup
 import ./slot { Slot }
-import ./stored { Header, Writer }
+import ./stored { Header, Reader, Writer }
 
 pub type Attempt = handles.Attempt
 pub type BadSettings = setup.BadSettings
@@ -33,18 +33,25 @@ pub type Event =
   // The movement ended, but was shorter than `shortest_attempt`, so it isn't an attempt.
   | too_short
 
-// A call that's refused changes nothing.
+// A call that's refused changes nothing, except that a damaged import may cost the pool some old
+// frames that no attempt needs.
 pub type Refusal =
   // Only the latest attempt, the one that's being replayed and the favorites are kept.
   | not_kept
   | not_a_favorite
   // A favorite can't be forgotten while a replay has it beside an attempt.
   | beside_replay
-  // Saving would leave live recording short by this many frames.
+  // Saving or importing would leave live recording short by this many frames.
   | no_room(Int)
   // A name is 1 to 100 bytes.
   | bad_name
   | name_taken
+  // The bytes to import end early, or aren't a sign as it was exported.
+  | damaged
+  // The sign to import has another width, height or rate.
+  | mismatched
+  // It has more frames than `lead_in` and `longest_attempt` together.
+  | too_long
 
 Refusal is Shown {
   fn text(self) -> Text {
@@ -56,6 +63,9 @@ Refusal is Shown {
         "saving would leave live recording {frames.with_noun("frame", "frames")} short"
       :bad_name => "a name has to be 1 to {max_name_size} bytes"
       :name_taken => "another favorite has that name"
+      :damaged => "the stored sign is damaged"
+      :mismatched => "the stored sign has another width, height or frame rate"
+      :too_long => "the stored sign is too long for this mirror"
     }
   }
 }
@@ -74,7 +84,7 @@ pub unique type Mirror {
   pub readonly latest: Attempt? = none,
   internal readonly playing: Replay? = none,
 
-  // In the order that they were saved.
+  // In the order that they were saved or imported.
   pub readonly favorites: List<Attempt> = [],
   saved_frames: Size = 0,
   names: Names = Names.new(),
@@ -134,11 +144,11 @@ pub unique type Mirror {
 
   claim every pub method { @plan == old @plan }
 
-  // Only `save` adds one.
-  claim every pub method except [save, forget] { @favorites == old @favorites }
+  // Only `save` and `import_sign` add one.
+  claim every pub method except [save, import_sign, forget] { @favorites == old @favorites }
 
   // A name stays until its favorite is renamed or forgotten.
-  claim every pub method except [set_name, forget] { identical(@names, old @names) }
+  claim every pub method except [set_name, import_sign, forget] { identical(@names, old @names) }
 
   // A replay keeps its frames, even once it's over, until it's stopped or replaced.
   claim every pub method except [replay, stop_replay] {
@@ -156,7 +166,8 @@ pub unique type Mirror {
   }
 
   // No frame is copied, since these calls never so much as see a pixel.
-  claim every pub method except [record] { Slot.lend never called and Slot.fill never called }
+  claim every pub method except [record] { Slot.lend never called }
+  claim every pub method except [record, import_sign] { Slot.fill never called }
 
 // Allocates the whole pool.
 pub fn Mirror.new(settings: Settings) -> Mirror fails BadSettings {
@@ -393,8 +404,7 @@ pub fn Mirror.save(edit self, attempt: Attempt) fails Refusal {
 
   if not @is_kept(attempt) { fail :not_kept }
   if @favorites.has(attempt) { return }
-  room = @room_to_save()
-  if attempt.size() > room { fail :no_room(attempt.size() - room) }
+  @check_room(attempt.size())
   @favorites.push(attempt)
   @saved_frames += attempt.size()
 }
@@ -482,6 +492,55 @@ pub fn Mirror.export_sign<E>(self, attempt: Attempt, write: fn([u8]) fails E) fa
   }
 
   writer.put_checksum(write)
+}
+
+// Adds a stored sign as the last favorite, under `name` if that's given. `read` is lent a buffer
+// for each piece, which for a frame is in the pool. It has to fill it with the next bytes and
+// return true, or return false if there aren't that many. If it fails, its failure is passed on.
+pub fn Mirror.import_sign<E>(
+  edit self,
+  read: fn(edit [u8]) -> Bool fails E,
+  name: Str? = none,
+) -> Attempt fails Refusal | E {
+  var reader = Reader.new()
+  header = reader.header(read) else fail :damaged
+  stored_name = reader.name(header, read) else fail :damaged
+  size = @size_to_import(header)
+  new_name: Name? = if name is none and stored_name.is_empty() {
+    none
+  } else {
+    @free_name(name else stored_name)
+  }
+
+  @check_room(size)
+  @pool.fill_spare(size, (edit pixels) => {
+    if not reader.fill(edit pixels, read) { fail Refusal.damaged }
+  })
+
+  if not reader.ends_with_checksum(read) { fail :damaged }
+  favorite = Attempt.imported(@pool.keep_spare(size), Size(header.lead_in))
+  @favorites.push(favorite)
+  @saved_frames += size
+  if new_name is some(given) { @names.put(favorite, given) }
+  favorite
+}
+
+// How many frames a stored sign has. It's refused unless this mirror could have recorded them.
+fn Mirror.size_to_import(self, header: Header) -> Size fails Refusal {
+  if header.width != u64(@plan.gauge.width)
+      or header.height != u64(@plan.gauge.height)
+      or header.frames_per_second != u64(@plan.frames_per_second) {
+    fail :mismatched
+  }
+
+  if header.frames > u64(@plan.clip_size()) { fail :too_long }
+  Size(header.frames)
+}
+
+// Refuses a new favorite that would take live recording's room.
+fn Mirror.check_room(self, frames: Int) fails Refusal {
+  room = @room_to_save()
+  if frames > room { fail :no_room(frames - room) }
 }
 
 // Refuses a name that's bad, or that a favorite already has.

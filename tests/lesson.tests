@@ -1,6 +1,7 @@
 // Helpers for the tests that store signs and bring them back.
 
 import codec
+import crc
 import mirror { Attempt, Event, Mirror, Settings }
 
 // Live recording needs 3 * (1 + 3) + 2 + 1 = 15 of these frames, which leaves 6 for favorites.
@@ -40,4 +41,34 @@ pub fn exported(practice: Mirror, attempt: Attempt) -> List<u8> {
   var bytes = List<u8>()
   practice.export_sign(attempt, piece => bytes.extend(piece))
   bytes
+}
+
+// Bytes to import from, which count how many have been read.
+pub data Tape { bytes: List<u8>, used: Size = 0 }
+
+pub fn Tape.read(edit self, edit buffer: [u8]) -> Bool {
+  piece = @bytes.slice(@used, @used + buffer.size) else return false
+  buffer.copy_from(piece)
+  @used += buffer.size
+  true
+}
+
+pub fn bring_in(edit practice: Mirror, bytes: [u8], name: Str? = none) -> Attempt {
+  var tape = Tape { bytes }
+  practice.import_sign((edit buffer) => tape.read(edit buffer), name)
+}
+
+// Replaces some of a sign's bytes, and makes its checksum match.
+pub fn altered(sign: [u8], at: Size, replacement: [u8]) -> List<u8> {
+  var bytes = copy sign[..sign.size - 4]
+  bytes[at..at + replacement.size].copy_from(replacement)
+  bytes.put_le32(crc.crc32(0, bytes))
+  bytes
+}
+
+// An attempt's pictures, for those that are still in the pool.
+pub fn pictures(practice: Mirror, attempt: Attempt) -> List<List<u8>> {
+  List
+    .filled_by(attempt.size(), i => i)
+    .filter_map(i => { copy try practice.pixels(try attempt.frame(i)) })
 }
