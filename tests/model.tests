@@ -2,12 +2,16 @@
 
 import mirror { Attempt, Event, Mirror, Refusal, Settings, Speed }
 import random
+import ./lesson { bring_in, exported }
 import ./studio { contents, film_frame, shown, small }
 
 type Few = Int where 0 <= it <= 9
 type Short = Int where 1 <= it <= 4
 
-// A pick counts back from the newest attempt, or along the favorites.
+const some_names: List<Text> = ["", "MUM", "mum", "DAD"]
+
+// A pick counts back from the newest attempt, or along the favorites, the stored signs or the
+// names.
 type Step =
   | sign(Few, Few)
   | watch(Few)
@@ -16,18 +20,29 @@ type Step =
   | stop
   | save(Few)
   | forget(Few)
+  | name(Few, Few)
+  | store(Few)
+  | bring_back(Few, Few?, Damage?)
 
-type Take { handle: Attempt, frames: List<Int>, first_movement: Int }
+// Either is a count of bytes back from the end. Every sign has that many after its name.
+type Damage = cut(Short) | changed(Short)
+
+// An imported take's frames are the numbers that they had when they were filmed.
+type Take { handle: Attempt, frames: List<Int>, first_movement: Int, name: Text? = none }
+
+type Stored { taken: Take, bytes: List<u8> }
 
 type Model {
   settings: Settings,
   moved: List<Bool> = [],
   takes: List<Take> = [],
+  stored: List<Stored> = [],
 
   // How many frames had been filmed when a movement last ended, whether or not it was an attempt.
   settled: Int = 0,
 
   // These are positions in `takes`.
+  latest: Int? = none,
   favorites: List<Int> = [],
   replayed: Int? = none,
   beside: Int? = none,
@@ -40,7 +55,7 @@ fn Model.film(edit self, edit practice: Mirror, is_moving: Bool) {
   event = film_frame(edit practice, is_moving)
   @moved.push(is_moving and not @moved.is_empty())
 
-  earliest = if @takes.last() is some(previous) {
+  earliest = if @latest.map(at => @takes[at]) is some(previous) {
     previous.frames[0] + previous.frames.size
   } else {
     0
@@ -70,12 +85,11 @@ fn Model.film(edit self, edit practice: Mirror, is_moving: Bool) {
     == if end - first > longest { Event.too_long(handle) } else { Event.finished(handle) }
   frames = numbers(max(first - lead_in, earliest), end)
   kept = frames.last_items(lead_in + longest)
+  @latest = @takes.size
   @takes.push(Take { handle, frames: kept, first_movement: max(first, kept[0]) })
 }
 
-fn Model.is_kept(self, at: Int) -> Bool {
-  at == @takes.size - 1 or @replayed == at or @favorites.has(at)
-}
+fn Model.is_kept(self, at: Int) -> Bool { @latest == at or @replayed == at or @favorites.has(at) }
 
 fn Model.replay(edit self, edit practice: Mirror, at: Int, speed: Speed, beside: Int?) {
   refusal =
@@ -111,9 +125,7 @@ fn padded(side: Take, other: Take) -> List<Int> {
 
 fn Model.save(edit self, edit practice: Mirror, at: Int) {
   refusal = refusal_of(() => practice.save(@takes[at].handle))
-  clip = (@settings.lead_in + @settings.longest_attempt).seconds()
-  left = @settings.pool_frames - (@favorites + [at]).sum(i => @takes[i].frames.size)
-  short = 3 * clip + @settings.hold.seconds() + 1 - left
+  short = @short_by(@takes[at])
   if not @is_kept(at) {
     expect refusal == :not_kept
   } else if short > 0 and not @favorites.has(at) {
@@ -124,10 +136,63 @@ fn Model.save(edit self, edit practice: Mirror, at: Int) {
   }
 }
 
+// How many frames live recording would lack if this were a favorite too.
+fn Model.short_by(self, taken: Take) -> Int {
+  clip = (@settings.lead_in + @settings.longest_attempt).seconds()
+  left = @settings.pool_frames - @favorites.sum(i => @takes[i].frames.size) - taken.frames.size
+  3 * clip + @settings.hold.seconds() + 1 - left
+}
+
 fn Model.forget(edit self, edit practice: Mirror, at: Int) {
   refusal = refusal_of(() => practice.forget(@takes[at].handle))
   expect refusal == if @beside == at { some(Refusal.beside_replay) } else { none }
-  if refusal is none { @favorites.retain(i => i != at) }
+  if refusal is not none { return }
+  @favorites.retain(i => i != at)
+  @takes[at].name = none
+}
+
+fn Model.name(edit self, edit practice: Mirror, at: Int, name: Str) {
+  refusal = refusal_of(() => practice.set_name(@takes[at].handle, name))
+  if not @favorites.has(at) {
+    expect refusal == :not_a_favorite
+  } else if name == "" {
+    expect refusal == :bad_name
+  } else if @favorites.any(i => i != at and @takes[i].name == name) {
+    expect refusal == :name_taken
+  } else {
+    expect refusal is none
+    @takes[at].name = name
+  }
+}
+
+fn Model.store(edit self, practice: Mirror, at: Int) {
+  taken = @takes[at]
+  refusal =
+    refusal_of(() => @stored.push(Stored { taken, bytes: exported(practice, taken.handle) }))
+  expect refusal == if @is_kept(at) { none } else { some(Refusal.not_kept) }
+}
+
+fn Model.bring_back(edit self, edit practice: Mirror, sign: Stored, given: Text?, damage: Damage?) {
+  var bytes = copy sign.bytes, handles = List<Attempt>()
+  if damage is some(:cut(count)) { bytes.truncate(bytes.size - count) }
+  if damage is some(:changed(count)) { bytes[bytes.size - 2 - count] ^= 1 }
+
+  refusal = refusal_of(() => handles.push(bring_in(edit practice, bytes, given)))
+  name = given else sign.taken.name
+  if name == "" {
+    expect refusal == :bad_name
+  } else if name is not none and @favorites.any(i => @takes[i].name == name) {
+    expect refusal == :name_taken
+  } else if @short_by(sign.taken) > 0 {
+    expect refusal == :no_room(@short_by(sign.taken))
+  } else if damage is not none {
+    expect refusal == :damaged
+  } else {
+    expect refusal is none
+    if given is none { expect exported(practice, handles[0]) == bytes }
+    @favorites.push(@takes.size)
+    @takes.push(Take { ..sign.taken, handle: handles[0], name })
+  }
 }
 
 fn Model.take_step(edit self, edit practice: Mirror, step: Step) {
@@ -153,15 +218,28 @@ fn Model.take_step(edit self, edit practice: Mirror, step: Step) {
     }
     :save(pick) => if @recent(pick) is some(at) { @save(edit practice, at) }
     :forget(pick) => if @favorite(pick) is some(at) { @forget(edit practice, at) }
+    :name(pick, name) => if @recent(pick) is some(at) { @name(edit practice, at, name_for(name)) }
+    :store(pick) => if @recent(pick) is some(at) { @store(practice, at) }
+    :bring_back(pick, name, damage) => if not @stored.is_empty() {
+      @bring_back(edit practice, @stored[pick % @stored.size], name.map(name_for), damage)
+    }
   }
 
-  expect practice.latest == @takes.last()?.handle
+  expect practice.latest == @latest.map(at => @takes[at].handle)
+  if practice.live() is some(frame) { expect shown(practice, frame) == @moved.size - 1 }
   expect practice.favorites == @favorites.map(at => @takes[at].handle)
   for at, taken in @takes {
     expect practice.is_kept(taken.handle) == @is_kept(at)
-    if @is_kept(at) { expect contents(practice, taken.handle) == taken.frames }
+    expect contents(practice, taken.handle) == if @is_kept(at) { taken.frames } else { [] }
+    expect practice.name_of(taken.handle) == taken.name
+  }
+
+  for name in some_names {
+    expect practice.favorite_named(name) == @takes.first_where(taken => taken.name == name)?.handle
   }
 }
+
+fn name_for(pick: Few) -> Text { some_names[pick % some_names.size] }
 
 fn Model.recent(self, pick: Few) -> Int? {
   if @takes.is_empty() { none } else { max(@takes.size - 1 - pick / 3, 0) }
@@ -207,17 +285,25 @@ test "it agrees with the model" (
 // Generated lists are short, and seldom take the ring round while the pool is full.
 test "it agrees with the model through long sessions" {
   (seed, shortest) = (each(0..24), each(0, 3))
+
+  // The first 12 kinds of step leave out names and imports.
+  (kinds, length) = each((12, 400), (18, 600))
   var rng = random.new(seed)
-  steps = List.filled_by(400, _ => {
+  steps = List.filled_by(length, _ => {
     (a, b, speed) = (Few(rng.below(10)), Few(rng.below(10)), Speed(30 + rng.below(71)))
-    match rng.below(12) {
+    match rng.below(kinds) {
       0..=3 => Step.sign(a, b)
       4 | 5 => Step.watch(a)
       6 => Step.replay(a, speed)
       7 => Step.compare(a, speed, b)
       8 => Step.stop
       9 | 10 => Step.save(a)
-      else => Step.forget(a)
+      11 | 12 => Step.forget(a)
+      13 => Step.name(a, b)
+      14 => Step.store(a)
+      15 => Step.bring_back(a, none, none)
+      16 => Step.bring_back(a, b, none)
+      else => Step.bring_back(a, none, if b < 5 { :cut(1 + b % 4) } else { :changed(1 + b % 4) })
     }
   })
 
