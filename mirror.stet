@@ -131,6 +131,9 @@ pub unique type Mirror {
   // The pause after the latest attempt stays in the ring, so the newest frame is always there.
   claim if @latest is some(attempt) { attempt.span.end + @plan.hold <= @pool.recorded }
 
+  // An import is never the latest attempt.
+  claim if @latest is some(attempt) { attempt.span.start >= 0 }
+
   // No attempt goes unreported: any movement since the latest was too short, or is still under way.
   claim @has_only_twitches(end_of(@latest), @detector.attempt?.start else @detector.seen)
 
@@ -163,6 +166,12 @@ pub unique type Mirror {
   // No call changes what a frame showed when it was recorded.
   claim every pub method {
     @pool.recorded >= old @pool.recorded and @pool.filmed[..old @pool.recorded] == old @pool.filmed
+  }
+
+  // Nor what an imported one showed, so its number is never given to another.
+  claim every pub method {
+    @pool.lowest <= old @pool.lowest
+      and every number in old @pool.lowest..0 { @picture(number) == (old self).picture(number) }
   }
 
   // No frame is copied, since these calls never so much as see a pixel.
@@ -502,6 +511,39 @@ pub fn Mirror.import_sign<E>(
   read: fn(edit [u8]) -> Bool fails E,
   name: Str? = none,
 ) -> Attempt fails Refusal | E {
+  // No frame is copied. Pixels only go from `read` into the pool's spare slots.
+  claim never uses Slot.fill except [read, Pool.fill_spare]
+
+  // It isn't time, and the replay stays where it was.
+  claim @pool.recorded == old @pool.recorded and identical(@playing, old @playing)
+
+  // The only frames that leave the pool aren't kept, and are too old for any later attempt.
+  claim every frame: Frame {
+    if (old self).pixels(frame) is not none and @pixels(frame) is none {
+      end_of(@latest) <= frame.number < @pool.recorded - @plan.clip_size() - @plan.hold
+    }
+  }
+
+  // One that's refused or fails leaves no favorite, name or frame behind.
+  claim if fails {
+    @favorites == old @favorites and identical(@names, old @names) and every frame: Frame {
+      @pixels(frame) is none or (old self).pixels(frame) is not none
+    }
+  }
+
+  // Otherwise there's one more favorite, whose frames have numbers that no handle has had.
+  claim if succeeds {
+    @favorites == old @favorites + [result] and result.span.end <= old @pool.lowest
+  }
+
+  claim if succeeds {
+    every other: Attempt {
+      other == result or @name_of(other) == (old self).name_of(other)
+    }
+  }
+
+  claim if succeeds and name is some(given) { @name_of(result) == given }
+
   var reader = Reader.new()
   header = reader.header(read) else fail :damaged
   stored_name = reader.name(header, read) else fail :damaged
@@ -513,12 +555,12 @@ pub fn Mirror.import_sign<E>(
   }
 
   @check_room(size)
-  @pool.fill_spare(size, (edit pixels) => {
-    if not reader.fill(edit pixels, read) { fail Refusal.damaged }
-  })
-
+  span = @pool.make_spare(size)
+  read_frames(edit @pool, span, edit reader, read)
   if not reader.ends_with_checksum(read) { fail :damaged }
-  favorite = Attempt.imported(@pool.keep_spare(size), Size(header.lead_in))
+
+  @pool.keep_spare(span)
+  favorite = Attempt.imported(span, Size(header.lead_in))
   @favorites.push(favorite)
   @saved_frames += size
   if new_name is some(given) { @names.put(favorite, given) }
@@ -569,6 +611,28 @@ fn keep_attempt(edit pool: Pool, movement: Span, earliest: Int, plan: setup.Plan
   attempt = Attempt.around(movement, earliest, plan)
   pool.keep(attempt.span)
   attempt
+}
+
+fn read_frames<E>(
+  edit pool: Pool,
+  span: Span,
+  edit reader: Reader,
+  read: fn(edit [u8]) -> Bool fails E,
+) fails Refusal | E {
+  proved require pool.has_spare(span, filled: 0)
+
+  claim pool.has_shape_of(old pool)
+  claim every number: Int { pool.keeps(number) == (old pool).keeps(number) }
+  claim if succeeds { pool.has_spare(span, filled: span.size()) }
+
+  for index in 0..span.size() {
+    invariant pool.has_shape_of(old pool) and pool.has_spare(span, filled: index)
+    invariant every number: Int { pool.keeps(number) == (old pool).keeps(number) }
+
+    pool.fill_spare(span, index, (edit pixels) => {
+      if not reader.fill(edit pixels, read) { fail Refusal.damaged }
+    })
+  }
 }
 
 fn is_held(attempt: Attempt, latest: Attempt?, playing: Replay?, favorites: [Attempt]) -> Bool {

@@ -144,41 +144,60 @@ pub fn Pool.release(edit self, span: Span) {
   prove every i in start..@kept { @slots[i].number == (old @slots)[i + size].number }
 }
 
-// Has `fill` write some frames straight into the slots that the ring would reuse next, and the ring
-// forgets what was in them. Nothing can find the new frames until `keep_spare` is called.
-pub fn Pool.fill_spare<E>(edit self, count: Size, fill: fn(edit [u8]) fails E) fails E {
-  require count < @ring_size()
+// Has the ring forget what's in the slots that it would reuse next, so that an import can have
+// them. Returns the numbers for its frames.
+pub fn Pool.make_spare(edit self, count: Size) -> Span {
+  proved require 1 <= count < @ring_size()
 
   claim @has_shape_of(old self) and @kept == old @kept
   claim @oldest == max(old @oldest, @recorded - (@capacity() - @kept - count - 1))
   claim every number: Int { @keeps(number) == (old self).keeps(number) }
-  claim if succeeds { @has_spare(count) }
+  claim result.size() == count and @has_spare(result, filled: 0)
 
   if @lowest <= Int.min_value() + count { panic("fewer than 2^63 frames are ever imported") }
   @slots[@kept..].rotate_left(@head - @kept)
   @head = @kept
   @oldest = max(@oldest, @recorded - (@ring_size() - count - 1))
-  for i in 0..count { @slots[@kept + i].fill(@lowest - count + i, fill) }
+  Span { start: @lowest - count, end: @lowest }
 }
 
-// Keeps the frames that `fill_spare` has just written, and returns their numbers.
-pub fn Pool.keep_spare(edit self, count: Size) -> Span {
-  proved require count >= 1 and @has_spare(count)
+// Has `fill` write the next of those frames straight into its buffer. Nothing can find it yet, so
+// an import that goes no further has nothing to undo.
+pub fn Pool.fill_spare<E>(edit self, span: Span, index: Int, fill: fn(edit [u8]) fails E) fails E {
+  require 0 <= index < span.size()
+  proved require @has_spare(span, filled: index)
 
-  claim @has_shape_of(old self) and @kept == old @kept + count
-  claim result.start == @lowest and result.end == old @lowest and result.size() == count
-  claim @imported == (old self).spare_pictures(count) + old @imported
+  claim @has_shape_of(old self)
+  claim every number: Int { @keeps(number) == (old self).keeps(number) }
+  claim if succeeds { @has_spare(span, filled: index + 1) }
+
+  edit slot = @slots[@kept..].get(index) else panic("the ring has a spare slot for each frame")
+  slot.fill(span.start + index, fill)
+}
+
+// Keeps those frames, once they've all been written.
+pub fn Pool.keep_spare(edit self, span: Span) {
+  proved require @has_spare(span, filled: span.size())
+
+  claim @has_shape_of(old self) and @kept == old @kept + span.size() and @lowest == span.start
+  claim @imported == (old self).spare_pictures(span.size()) + old @imported
   claim every number: Int {
-    @keeps(number) == ((old self).keeps(number) or result.start <= number < result.end)
+    @keeps(number) == ((old self).keeps(number) or span.start <= number < span.end)
   }
 
-  span = Span { start: @lowest - count, end: @lowest }
+  count = span.size()
   @imported = proof_only(@spare_pictures(count) + @imported)
   @slots[..@kept + count].rotate_left(@kept)
   @kept += count
   @head = @kept
   @lowest = span.start
-  span
+
+  // The new frames now come before those that were already kept.
+  prove every number in span.start..span.end {
+    @slots[number - span.start].number == number and @keeps(number)
+  }
+
+  prove every i in 0..old @kept { @slots[i + count].number == (old @slots)[i].number }
 }
 
 fn Pool.ring_index(self, number: Int) -> Size {
@@ -215,12 +234,13 @@ pub spec fn Pool.has_shape_of(self, other: Pool) -> Bool {
   @slots.size == other.slots.size and @frame_size == other.frame_size
 }
 
-// Whether the ring begins with this many slots that it can do without, which have the next numbers.
-pub spec fn Pool.has_spare(self, count: Int) -> Bool {
-  @head == @kept
-    and @recorded - @oldest < @slots.size - @kept - count
-    and @lowest - count > Int.min_value()
-    and every i in @kept..@kept + count { @slots[i].number == @lowest - count + i - @kept }
+// Whether the ring begins with spare slots for these frames, and this many have been written.
+pub spec fn Pool.has_spare(self, span: Span, filled: Int) -> Bool {
+  span.end == @lowest
+    and @head == @kept
+    and @recorded - @oldest < @slots.size - @kept - (span.end - span.start)
+    and 0 <= filled <= span.end - span.start
+    and every i in @kept..@kept + filled { @slots[i].number == span.start + i - @kept }
 }
 
 pub spec fn Pool.spare_pictures(self, count: Int) -> [List<u8>] {

@@ -7,12 +7,13 @@ fn Pool.film(edit self, count: Int) {
 }
 
 // Writes the next frames to be imported, in the same way.
-fn Pool.write_spare(edit self, count: Size) {
-  var number = @lowest - count
-  @fill_spare(count, (edit pixels) => {
-    pixels.fill(u8.wrap(number))
-    number += 1
-  })
+fn Pool.write_spare(edit self, count: Size) -> Span {
+  span = @make_spare(count)
+  for i in 0..count {
+    @fill_spare(span, i, (edit pixels) => pixels.fill(u8.wrap(span.start + i)))
+  }
+
+  span
 }
 
 // The frames that can be found. Each has to show what was recorded.
@@ -75,9 +76,9 @@ test "imported frames take the place of the ring's oldest, wherever its head is"
   pool.keep(Span { start: 0, end: 1 })
   end = each(6..13)
   pool.film(end - 1)
-  pool.write_spare(3)
-  expect pool.frames() == [0, end - 2, end - 1]
-  expect pool.keep_spare(3) == Span { start: -3, end: 0 }
+  span = pool.write_spare(3)
+  expect span == Span { start: -3, end: 0 } and pool.frames() == [0, end - 2, end - 1]
+  pool.keep_spare(span)
   expect pool.frames() == [-3, -2, -1, 0, end - 2, end - 1]
   pool.film(20)
   expect pool.frames() == [-3, -2, -1, 0, end + 18, end + 19]
@@ -85,10 +86,11 @@ test "imported frames take the place of the ring's oldest, wherever its head is"
 
 test "an imported frame's number isn't used again" {
   var pool = Pool.new(4, 1)
-  pool.write_spare(2)
-  pool.release(pool.keep_spare(2))
-  pool.write_spare(2)
-  _ = pool.keep_spare(2)
+  first = pool.write_spare(2)
+  pool.keep_spare(first)
+  pool.release(first)
+  second = pool.write_spare(2)
+  pool.keep_spare(second)
   expect pool.frames() == [-4, -3]
 }
 
@@ -117,12 +119,13 @@ test "it agrees with plain lists of frame numbers" (steps: List<Step>) {
       }
       :bring_in(size, is_kept) => {
         room = capacity - spans.sum(span => span.size) - 1
-        count = Int(size) % (room + 1)
-        pool.write_spare(count)
+        if room == 0 { continue }
+        count = 1 + Int(size) % room
+        span = pool.write_spare(count)
         ring = ring.last_items(room - count)
-        if is_kept and count > 0 {
-          start = pool.keep_spare(count).start
-          spans.insert(0, List.filled_by(count, i => start + i))
+        if is_kept {
+          pool.keep_spare(span)
+          spans.insert(0, List.filled_by(count, i => span.start + i))
         }
       }
     }

@@ -1,6 +1,6 @@
 // This file is only here for its proofs, and the package's users can't import it.
 
-import ./mirror { Attempt, Event, Mirror, Speed, View }
+import ./mirror { Attempt, Event, Mirror, Refusal, Speed, View }
 import ./replay { Replay, first_movement, position, replay_length, shows_step }
 import ./slot { Slot }
 
@@ -33,6 +33,23 @@ pub fn record_any(edit practice: Mirror, picture: [u8]) -> Event fails Unplugged
   })
 }
 
+// The same goes for the reader that `import_sign` is given. This one can give any bytes, and when
+// they run out partway through a buffer, it either says so or fails.
+pub fn import_any(edit practice: Mirror, bytes: [u8], is_unplugged: Bool, name: Str?) -> Attempt
+    fails Refusal | Unplugged {
+  claim identical(practice.playing, old practice.playing)
+
+  var used: Size = 0
+  practice.import_sign((edit buffer) => {
+    for edit byte in buffer {
+      byte = bytes.get(used) else if is_unplugged { fail Unplugged {} } else { return false }
+      used += 1
+    }
+
+    true
+  }, name)
+}
+
 // A caller who goes through a kept attempt's handles sees each picture of it, in order.
 pub proof fn handles_show_the_attempt(practice: Mirror, attempt: Attempt, index: Int) {
   require practice.is_kept(attempt), 0 <= index < attempt.size()
@@ -43,7 +60,13 @@ pub proof fn handles_show_the_attempt(practice: Mirror, attempt: Attempt, index:
 }
 
 // What a caller might do between one view and the next.
-pub type Action = record(List<u8>) | set_speed(Speed) | save(Attempt) | forget(Attempt)
+pub type Action =
+  | record(List<u8>)
+  | set_speed(Speed)
+  | save(Attempt)
+  | forget(Attempt)
+  | set_name(Attempt, Text)
+  | import_sign(List<u8>, Bool, Text?)
 
 // Starts a replay, and takes a view after each list of actions. Returns the numbers of the frames
 // that one side showed, and whether the replay came to its end.
@@ -159,6 +182,15 @@ fn act(edit practice: Mirror, actions: [Action]) {
       :set_speed(speed) => practice.set_speed(speed)
       :save(attempt) => practice.save(attempt) catch _ {}
       :forget(attempt) => practice.forget(attempt) catch _ {}
+      :set_name(favorite, name) => practice.set_name(favorite, name) catch _ {}
+      :import_sign(bytes, is_unplugged, name) => _ = import_any(
+        edit practice,
+        bytes,
+        is_unplugged,
+        name,
+      ) catch _ {
+        continue
+      }
     }
   }
 }
