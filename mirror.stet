@@ -13,7 +13,7 @@ import ./pool { Pool }
 import ./replay as playback { Replay, replay_length }
 import ./settings as setup
 import ./slot { Slot }
-import ./stored { Header, Reader, Writer }
+import ./stored { Header, Reader, Sign, Writer, joined }
 
 pub type Attempt = handles.Attempt
 pub type BadSettings = setup.BadSettings
@@ -482,6 +482,12 @@ pub fn Mirror.favorite_named(self, name: Str) -> Attempt? {
 // Hands `write` a kept attempt's stored form, in pieces. Each frame is a piece, which is lent from
 // the pool. If `write` fails, its failure is passed on.
 pub fn Mirror.export_sign<E>(self, attempt: Attempt, write: fn([u8]) fails E) fails Refusal | E {
+  // Nothing is written for an attempt that isn't kept.
+  claim if not @is_kept(attempt) { fails :not_kept and Writer.put never called }
+  claim if succeeds {
+    any Writer.put_checksum(writer, _) returned _ { @sign(attempt).is_stored_as(writer.bytes) }
+  }
+
   if not @is_kept(attempt) { fail :not_kept }
   name = @name_of(attempt) else ""
   header = Header {
@@ -496,7 +502,10 @@ pub fn Mirror.export_sign<E>(self, attempt: Attempt, write: fn([u8]) fails E) fa
   var writer = Writer.new()
   writer.put(header.bytes(), write)
   if not name.is_empty() { writer.put(name, write) }
+  spec before = writer.bytes
   for number in attempt.span.start..attempt.span.end {
+    invariant writer.bytes == before + joined(@pictures(attempt.span.start, number))
+
     writer.put(@pool.pixels(number) else panic("a kept attempt is in the pool"), write)
   }
 
@@ -543,6 +552,16 @@ pub fn Mirror.import_sign<E>(
   }
 
   claim if succeeds and name is some(given) { @name_of(result) == given }
+
+  // It's the sign that was stored, and nothing past its end was read.
+  claim if succeeds {
+    any Reader.ends_with_checksum(reader, _) returned true {
+      any Reader.name(_, _, _) returned some(stored_name) {
+        Sign { ..@sign(result), name: stored_name.bytes }.is_stored_as(reader.bytes)
+          and (name is not none or @sign(result).name == stored_name.bytes)
+      }
+    }
+  }
 
   var reader = Reader.new()
   header = reader.header(read) else fail :damaged
@@ -624,14 +643,25 @@ fn read_frames<E>(
   claim pool.has_shape_of(old pool)
   claim every number: Int { pool.keeps(number) == (old pool).keeps(number) }
   claim if succeeds { pool.has_spare(span, filled: span.size()) }
+  claim if succeeds {
+    reader.bytes == old reader.bytes + joined(pool.spare_pictures(span.size()))
+  }
 
   for index in 0..span.size() {
     invariant pool.has_shape_of(old pool) and pool.has_spare(span, filled: index)
     invariant every number: Int { pool.keeps(number) == (old pool).keeps(number) }
+    invariant reader.bytes == old reader.bytes + joined(pool.spare_pictures(index))
 
+    spec before = reader.bytes
+    spec earlier = pool.spare_pictures(index)
     pool.fill_spare(span, index, (edit pixels) => {
       if not reader.fill(edit pixels, read) { fail Refusal.damaged }
     })
+
+    spec picture = pool.spare_pictures(index + 1)[index]
+    prove reader.bytes == before + picture
+    prove pool.spare_pictures(index + 1) == earlier + [picture]
+    prove joined(earlier + [picture]) == joined(earlier) + picture
   }
 }
 
@@ -718,6 +748,22 @@ internal spec fn Mirror.filmed(self) -> [List<u8>] { @pool.filmed }
 
 // What a frame showed when it was filmed or imported.
 internal spec fn Mirror.picture(self, number: Int) -> [u8] { @pool.picture(number) }
+
+spec fn Mirror.pictures(self, start: Int, end: Int) -> [List<u8>] {
+  range_list(start, end).map(number => @picture(number))
+}
+
+// A kept attempt's pictures, and all else that's stored with them.
+internal spec fn Mirror.sign(self, attempt: Attempt) -> Sign {
+  Sign {
+    width: @plan.gauge.width,
+    height: @plan.gauge.height,
+    frames_per_second: @plan.frames_per_second,
+    lead_in: attempt.lead_in,
+    name: (@name_of(attempt) else "").bytes,
+    pictures: @pictures(attempt.span.start, attempt.span.end),
+  }
+}
 
 // How many frames the kept attempts have, counting each attempt once.
 spec fn frames_held(latest: Attempt?, replayed: Attempt?, favorites: [Attempt]) -> Int {

@@ -3,6 +3,7 @@
 import ./mirror { Attempt, Event, Mirror, Refusal, Speed, View }
 import ./replay { Replay, first_movement, position, replay_length, shows_step }
 import ./slot { Slot }
+import ./stored { Sign, joined }
 
 pub data Unplugged {}
 
@@ -48,6 +49,77 @@ pub fn import_any(edit practice: Mirror, bytes: [u8], is_unplugged: Bool, name: 
 
     true
   }, name)
+}
+
+// This writer takes any number of pieces, and then fails.
+pub fn export_any(practice: Mirror, attempt: Attempt, pieces: Size) fails Refusal | Unplugged {
+  claim never allocates
+
+  // A kept attempt is never refused.
+  claim (fails Refusal) == (not practice.is_kept(attempt))
+
+  var left = pieces
+  practice.export_sign(attempt, _ => {
+    if left == 0 { fail Unplugged {} }
+    left -= 1
+  })
+}
+
+// Export writes a sign's stored form, and import only accepts the stored form of the sign that it
+// adds. No two signs have the same form, so one that's exported can only come back as it was.
+pub proof fn a_sign_comes_back_as_it_was(
+  lesson: Mirror,
+  taught: Attempt,
+  home: Mirror,
+  favorite: Attempt,
+  stored_name: Str,
+  bytes: [u8],
+) {
+  require lesson.is_kept(taught), home.is_kept(favorite)
+  require lesson.sign(taught).is_stored_as(bytes)
+  require Sign { ..home.sign(favorite), name: stored_name.bytes }.is_stored_as(bytes)
+
+  claim stored_name == (lesson.name_of(taught) else "")
+  claim favorite.size() == taught.size() and favorite.lead_in == taught.lead_in
+  claim every index in 0..taught.size() {
+    home.picture(favorite.span.start + index) == lesson.picture(taught.span.start + index)
+  }
+
+  sent = lesson.sign(taught)
+  received = home.sign(favorite)
+  prove lesson.frame_size() == home.frame_size()
+  prove every index in 0..taught.size() { sent.pictures[index].size == lesson.frame_size() } by {
+    handles_show_the_attempt(lesson, taught, index)
+  }
+
+  prove every index in 0..favorite.size() {
+    received.pictures[index].size == home.frame_size()
+  } by {
+    handles_show_the_attempt(home, favorite, index)
+  }
+
+  prove sent.name + joined(sent.pictures) == stored_name.bytes + joined(received.pictures)
+  prove sent.name == bytes[46..46 + sent.name.size] == stored_name.bytes
+  prove joined(sent.pictures)
+    == bytes[46 + sent.name.size..bytes.size - 4]
+    == joined(received.pictures)
+  splits_one_way(sent.pictures, received.pictures)
+}
+
+proof fn splits_one_way(a: [List<u8>], b: [List<u8>]) {
+  require a.size == b.size and joined(a) == joined(b)
+  require every i in 0..a.size { a[i].size == b[i].size }
+
+  claim a == b
+
+  decreases a.size
+
+  if a.size > 0 {
+    prove joined(a) == a[0] + joined(a[1..]) and joined(b) == b[0] + joined(b[1..])
+    prove a[0] == joined(a)[..a[0].size] == b[0]
+    prove joined(a[1..]) == joined(a)[a[0].size..] == joined(b[1..])
+    splits_one_way(a[1..], b[1..])
+  }
 }
 
 // A caller who goes through a kept attempt's handles sees each picture of it, in order.

@@ -24,6 +24,8 @@ internal data Header {
 } where lead_in < frames and name_size <= max_name_size
 
 internal fn Header.bytes(self) -> [u8; header_size] {
+  claim @is_in(result)
+
   var bytes = [u8(0); header_size]
   bytes[..5].copy_from(mark)
   bytes.store_le64(5, @width)
@@ -37,6 +39,8 @@ internal fn Header.bytes(self) -> [u8; header_size] {
 
 // Returns none if it's damaged.
 fn Header.parse(bytes: [u8; header_size]) -> Header? {
+  claim if result is some(header) { header.is_in(bytes) }
+
   (frames, lead_in, name_size) = (bytes.load_le64(29), bytes.load_le64(37), bytes[45])
   if not bytes.starts_with(mark) or lead_in >= frames or name_size > max_name_size { return none }
   Header {
@@ -50,29 +54,47 @@ fn Header.parse(bytes: [u8; header_size]) -> Header? {
 }
 
 // Hands one sign to the app in pieces, and works out its checksum on the way.
-internal type Writer { checksum: u32 = 0 }
+internal type Writer { checksum: u32 = 0, pub readonly bytes: ProofOnly<List<u8>> = proof_only([]) }
+  claim @checksum == crc.crc32_of(0, @bytes)
 
-internal fn Writer.new() -> Writer { Writer {} }
+internal fn Writer.new() -> Writer {
+  proof crc.crc32_of_concatenation(0, [], [])
+  Writer {}
+}
 
 internal fn Writer.put<E>(edit self, piece: [u8], write: fn([u8]) fails E) fails E {
+  claim if succeeds { @bytes == old @bytes + piece }
+
   write(piece)
+  proof crc.crc32_of_concatenation(0, @bytes, piece)
   @checksum = crc.crc32(@checksum, piece)
+  @bytes = proof_only(@bytes + piece)
 }
 
 internal fn Writer.put_checksum<E>(edit self, write: fn([u8]) fails E) fails E {
+  claim if succeeds { is_sealed(old @bytes, @bytes) }
+
   @put(@checksum.le_bytes(), write)
 }
 
 // Takes one sign from the app in the same way. Its calls return none or false if the sign is
 // damaged, as it is if `read` runs out of bytes.
-internal type Reader { checksum: u32 = 0 }
+internal type Reader { checksum: u32 = 0, pub readonly bytes: ProofOnly<List<u8>> = proof_only([]) }
+  claim @checksum == crc.crc32_of(0, @bytes)
 
-internal fn Reader.new() -> Reader { Reader {} }
+internal fn Reader.new() -> Reader {
+  proof crc.crc32_of_concatenation(0, [], [])
+  Reader {}
+}
 
 internal fn Reader.fill<E>(edit self, edit piece: [u8], read: fn(edit [u8]) -> Bool fails E) -> Bool
     fails E {
+  claim if succeeds and result { @bytes == old @bytes + piece }
+
   if not read(edit piece) { return false }
+  proof crc.crc32_of_concatenation(0, @bytes, piece)
   @checksum = crc.crc32(@checksum, piece)
+  @bytes = proof_only(@bytes + piece)
   true
 }
 
@@ -84,13 +106,64 @@ internal fn Reader.header<E>(edit self, read: fn(edit [u8]) -> Bool fails E) -> 
 // The name is empty if the sign has none.
 internal fn Reader.name<E>(edit self, header: Header, read: fn(edit [u8]) -> Bool fails E) -> Text?
     fails E {
+  claim if succeeds and result is some(name) {
+    @bytes == old @bytes + name.bytes and name.size == header.name_size
+  }
+
   var bytes = List.filled(Int(header.name_size), u8(0))
   if bytes.is_empty() or @fill(edit bytes, read) { bytes.into_text() } else { none }
 }
 
 internal fn Reader.ends_with_checksum<E>(edit self, read: fn(edit [u8]) -> Bool fails E) -> Bool
     fails E {
+  claim if succeeds and result { is_sealed(old @bytes, @bytes) }
+
   expected = @checksum
   var bytes = [u8(0); 4]
   @fill(edit bytes, read) and bytes.load_le32(0) == expected
+}
+
+// The claims are written in terms of these definitions, which are never compiled.
+
+// All that there is to a sign. Its name is empty if it has none.
+internal spec data Sign {
+  width: Int,
+  height: Int,
+  frames_per_second: Int,
+  lead_in: Int,
+  name: List<u8>,
+  pictures: List<List<u8>>,
+}
+
+internal spec fn Sign.is_stored_as(self, bytes: [u8]) -> Bool {
+  bytes.size >= 50
+    and bytes[..5] == ['S', 'I', 'G', 'N', 1]
+    and bytes.load_le64(5) == @width
+    and bytes.load_le64(13) == @height
+    and bytes.load_le64(21) == @frames_per_second
+    and bytes.load_le64(29) == @pictures.size
+    and bytes.load_le64(37) == @lead_in
+    and bytes[45] == @name.size
+    and bytes[46..bytes.size - 4] == @name + joined(@pictures)
+    and is_sealed(bytes[..bytes.size - 4], bytes)
+}
+
+internal spec fn joined(pictures: [List<u8>]) -> [u8] { pictures.flat_map(picture => picture) }
+
+// Whether `bytes` is `body` and then its checksum.
+internal spec fn is_sealed(body: [u8], bytes: [u8]) -> Bool {
+  bytes.size == body.size + 4
+    and bytes[..body.size] == body
+    and bytes.load_le32(body.size) == crc.crc32_of(0, body)
+}
+
+internal spec fn Header.is_in(self, bytes: [u8]) -> Bool {
+  bytes.size == header_size
+    and bytes[..5] == ['S', 'I', 'G', 'N', 1]
+    and bytes.load_le64(5) == @width
+    and bytes.load_le64(13) == @height
+    and bytes.load_le64(21) == @frames_per_second
+    and bytes.load_le64(29) == @frames
+    and bytes.load_le64(37) == @lead_in
+    and bytes[45] == @name_size
 }
