@@ -175,8 +175,9 @@ pub unique type Mirror {
   }
 
   // No frame is copied, since these calls never so much as see a pixel.
-  claim every pub method except [record] { Slot.lend never called }
-  claim every pub method except [record, import_sign] { Slot.fill never called }
+  claim every pub method except [record, import_sign] {
+    Slot.lend never called and Slot.fill never called
+  }
 
 // Allocates the whole pool.
 pub fn Mirror.new(settings: Settings) -> Mirror fails BadSettings {
@@ -483,7 +484,7 @@ pub fn Mirror.favorite_named(self, name: Str) -> Attempt? {
 // the pool. If `write` fails, its failure is passed on.
 pub fn Mirror.export_sign<E>(self, attempt: Attempt, write: fn([u8]) fails E) fails Refusal | E {
   // Nothing is written for an attempt that isn't kept.
-  claim if not @is_kept(attempt) { fails :not_kept and Writer.put never called }
+  claim if not @is_kept(attempt) { fails :not_kept and Writer.put never called } except [write]
   claim if succeeds {
     any Writer.put_checksum(writer, _) returned _ { @sign(attempt).is_stored_as(writer.bytes) }
   }
@@ -520,8 +521,9 @@ pub fn Mirror.import_sign<E>(
   read: fn(edit [u8]) -> Bool fails E,
   name: Str? = none,
 ) -> Attempt fails Refusal | E {
-  // No frame is copied. Pixels only go from `read` into the pool's spare slots.
-  claim never uses Slot.fill except [read, Pool.fill_spare]
+  // No frame is copied. Pixels are only seen by `read_frames`, which has nowhere to keep them.
+  claim never uses Slot.lend except [read]
+  claim never uses Slot.fill except [read, read_frames]
 
   // It isn't time, and the replay stays where it was.
   claim @pool.recorded == old @pool.recorded and identical(@playing, old @playing)
@@ -632,7 +634,7 @@ fn keep_attempt(edit pool: Pool, movement: Span, earliest: Int, plan: setup.Plan
   attempt
 }
 
-fn read_frames<E>(
+internal fn read_frames<E>(
   edit pool: Pool,
   span: Span,
   edit reader: Reader,

@@ -1,9 +1,11 @@
 // This file is only here for its proofs, and the package's users can't import it.
 
-import ./mirror { Attempt, Event, Mirror, Refusal, Speed, View }
+import ./detector { Span }
+import ./mirror { Attempt, Event, Mirror, Refusal, Speed, View, read_frames }
+import ./pool { Pool }
 import ./replay { Replay, first_movement, position, replay_length, shows_step }
 import ./slot { Slot }
-import ./stored { Sign, joined }
+import ./stored { Reader, Sign, joined }
 
 pub data Unplugged {}
 
@@ -49,6 +51,19 @@ pub fn import_any(edit practice: Mirror, bytes: [u8], is_unplugged: Bool, name: 
 
     true
   }, name)
+}
+
+// An import allocates for its name and its place among the favorites, but not for its frames.
+pub fn frames_need_no_memory(edit pool: Pool, span: Span, bytes: [u8]) fails Refusal {
+  proved require pool.has_spare(span, filled: 0)
+
+  claim never allocates
+
+  var reader = Reader.new()
+  read_frames(edit pool, span, edit reader, (edit buffer) => {
+    buffer.copy_from(bytes.slice(0, buffer.size) else return false)
+    true
+  })
 }
 
 // This writer takes any number of pieces, and then fails.
