@@ -45,7 +45,7 @@ internal fn Attempt.nearest_frame(self, offset: Int) -> Frame {
 }
 
 internal fn Attempt.imported(span: Span, lead_in: Size) -> Attempt {
-  require lead_in < span.size()
+  proved require lead_in < span.size()
 
   Attempt { span, lead_in }
 }
