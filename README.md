@@ -1,6 +1,6 @@
 # Delayed Practice Mirror
 
-A frame ring for sign language practice. It records small frames into a fixed pool, finds each attempt from the movement in them, and replays it with a little lead-in while the camera keeps recording. A replay can be slowed, and can run beside a saved favorite. It doesn't judge the signing.
+A frame ring for sign language practice. It records small frames into a fixed pool, finds each attempt from the movement in them, and replays it with a little lead-in while the camera keeps recording. A replay can be slowed, and can run beside a saved favorite. Favorites can be named, exported and imported, so a sign can be kept from one lesson to the next. It doesn't judge the signing.
 
 ## Using it
 Add the package to your program with `stet add PATH/TO/THIS/FOLDER signing/mirror`.
@@ -45,9 +45,12 @@ demo/main.stet is a longer session, which draws the live picture, the replay and
 | `replay(attempt, speed, beside)` | Starts a replay at 1 to 100 percent of full speed. `set_speed` and `stop_replay` control it. |
 | `next_view()` | Returns the frames to draw, or none once the replay is over. Call it once for each camera frame, or not at all to pause. |
 | `save(attempt)`, `forget(favorite)` | Add to `favorites`, or remove from it. `room_to_save()` says how many more frames fit. |
+| `set_name(favorite, name)` | Names or renames a favorite, with 1 to 100 bytes of UTF-8 that no other has. `name_of(favorite)` and `favorite_named(name)` look it up. |
+| `export_sign(attempt, write)` | Hands `write` a kept attempt's bytes, in pieces. |
+| `import_sign(read, name)` | Has `read` fill buffers with those bytes, and returns a new last favorite. `name` is optional, and is used in place of the stored one. |
 | `pixels(frame)` | Lends a frame's pixels. Handles come from a view, from `live()` or from `attempt.frame(i)`. |
 
-A frame has one byte of brightness for each pixel. To show it as a mirror would, flip it as you draw. The latest attempt, the one that's being replayed and the favorites are *kept*, and only those can be replayed or saved.
+A frame has one byte of brightness for each pixel. To show it as a mirror would, flip it as you draw. The latest attempt, the one that's being replayed and the favorites are *kept*, and only those can be replayed, saved or exported.
 
 | Setting | Default | |
 |-|-|-|
@@ -66,11 +69,65 @@ The last three have only been tried with simulated pictures, so watch `practice.
 - `sway` is measured from the earlier frame, and not from the middle of the sway. So it has to cover all of the drift in one `hold`, and swaying a pixel each way can take a `sway` of 2 if the figure's edges are sharp.
 - It doesn't apply from one frame to the next, so a quick sway of a sharp edge is still movement. So is a change of light.
 
+### Keeping a sign
+Your app stores the bytes, so the package needs no access to files.
+
+```stet
+import io
+import signing/mirror { Attempt, Mirror }
+
+// At the lesson.
+fn store(edit lesson: Mirror, attempt: Attempt) {
+  lesson.save(attempt)
+  lesson.set_name(attempt, "MOTHER")
+  io.save_with("mother.sign", fill: write => lesson.export_sign(attempt, write))
+}
+
+// At home. The favorite that this returns is named MOTHER, and can go beside a replay.
+fn bring_back(edit home: Mirror) -> Attempt {
+  file = io.open("mother.sign")
+  var at = 0
+
+  // Fill the whole buffer and return true, or return false if the bytes run out.
+  home.import_sign((edit buffer) => {
+    count = file.read_at(at, edit buffer)
+    at += count
+    count == buffer.size
+  })
+}
+```
+
+Each frame is lent straight from the pool, and read straight into it. An import reads nothing past the sign's end, so several signs can share a file. It can come between any two camera frames, even in mid-sign or mid-replay. Imported frames have negative numbers, so that the camera's aren't disturbed.
+
+The stored form has these parts. Numbers are unsigned, with the low byte first.
+
+| Bytes | |
+|-|-|
+| 5 | The letters `SIGN`, and a byte of 1 |
+| 8 each | The width, height, frames per second, frames and lead-in frames |
+| 1, and up to 100 | The name's length, which is 0 if it's unnamed, and the name |
+| width × height × frames | Every frame's pixels, in order |
+| 4 | The CRC-32, as in zip, of all before it |
+
+A failure of your `read` or `write` is passed on. Otherwise an import gives the first of these refusals that applies.
+
+| Refusal | |
+|-|-|
+| `damaged` | The parts before the pixels end early or have a wrong mark or a bad name, or the lead-in isn't fewer than the frames. |
+| `mismatched` | The width, height or rate isn't this mirror's. Nothing is converted. |
+| `too_long` | It has more frames than `lead_in` and `longest_attempt` together. |
+| `bad_name`, `name_taken` | The name to be used is bad, or another favorite has it. |
+| `no_room(frames)` | As for saving |
+| `damaged` | The rest ends early, or the checksum is wrong. |
+
 ### Limits
+- The checksum catches accidents, but not tampering, since anyone can change a sign and work out a new one. The pictures aren't encrypted or compressed.
+- The mirror can't record during an import or an export, so if your storage is slow, go by way of memory.
+- An import that gets as far as the pixels may push old frames out of the pool, even if it's then refused. No attempt could have needed them. What it had read isn't wiped, but no handle finds it, and the camera writes over it.
 - A movement that's shorter than `shortest_attempt` is dropped even if it was a very quick sign. Two twitches with less than a `hold` between them are one movement, which may be long enough to be an attempt.
 - An attempt that outlasts `longest_attempt` isn't split. It's reported as `too_long`, and may lose its beginning.
-- Favorites can't have live recording's room. They're kept in memory only, and go when the mirror does.
-- A handle is good only with the mirror that it came from. Nothing checks that, and another mirror may show or save some other sign for it.
+- Favorites can't have live recording's room. They're kept in memory, and go when the mirror does unless you export them.
+- A handle is good only with the mirror that it came from. Nothing checks that, and another mirror may show, save or export some other sign for it.
 - Failed frames don't count as time, however many there are, so signing before and after an outage can be one attempt.
 - Your camera has to fill its whole buffer. What it leaves is an older picture, which is recorded as new and can count as movement.
 - The pool has to fit in memory. One that doesn't isn't refused, and `Mirror.new` runs out of memory.
@@ -83,24 +140,31 @@ The last three have only been tried with simulated pictures, so watch `practice.
 - A slow hand isn't taken for a pause, unless it stays within the sway. Every frame of the pause that ends an attempt looks like the attempt's last frame, and `record` only answers `waiting` if the picture looks as it did one `hold` ago. Two frames look alike if fewer than `min_movement` pixels are more than `noise` outside the range of shades that were within `sway` of them.
 - An attempt that's no longer than `longest_attempt` has all of its movement and its lead-in, however full the pool is. A longer one is `too_long`, and has its last `lead_in` + `longest_attempt` frames. Either stops short at the attempt before, or at the first frame.
 - A frame is recorded unless the camera fails, and a failed one doesn't count toward a pause.
-- A handle finds the picture that the camera wrote for it, or nothing. `live()` always finds the newest picture, and `attempt.frame(i)` always finds that picture of a kept attempt. Only `forget` loses a favorite, and a replay keeps its frames until it's stopped or replaced.
-- Each side of a replay begins with its first frame, never skips one or goes back, and doesn't end before its last, whatever is recorded, saved or forgotten meanwhile.
+- A handle finds the picture that the camera wrote or that was imported for it, or nothing. `live()` always finds the newest picture, and `attempt.frame(i)` always finds that picture of a kept attempt. Only `forget` loses a favorite, and a replay keeps its frames until it's stopped or replaced.
+- Each side of a replay begins with its first frame, never skips one or goes back, and doesn't end before its last, whatever is recorded, saved, named, imported or forgotten meanwhile.
 - A replay ends, however its speed is changed. At a steady speed its frames are evenly paced, and it takes 100 / `speed` times as many views as at full speed, rounded up.
 - Side by side, one view has both first movements. The sides stay in step, except while one waits on its first frame or rests on its last.
 - Saving a kept attempt is refused exactly when it would leave live recording less than its room, and `room_to_save()` and `no_room` give exact counts. A refused `save`, `replay` or `forget` changes nothing.
+- Only favorites have names, and no two have the same one. A name finds its favorite until that's renamed or forgotten. Naming is refused exactly for a non-favorite, a bad name or a taken one, in that order, and then changes nothing.
+- An export is refused exactly when the attempt isn't kept. One that succeeds has written the form above, with that attempt's pictures, lead-in and name.
+- An import that succeeds has read exactly the stored form of the favorite that it adds, apart from a name that you give instead. So a sign can only come back as it was exported. That a good sign is accepted is only tested.
+- An import that's refused or fails leaves no favorite, name or frame that can be found. Whatever its outcome, the live picture, the latest attempt, the replay, the other favorites, the camera's frame numbers and the pause so far are as they were, and live recording has its room. The only frames that leave the pool aren't kept, and are older than a `lead_in`, a `longest_attempt` and a `hold` together.
 - Settings are refused exactly when one is out of range, or the pool is too small for live recording or too large to address.
-- No call that changes the mirror copies a frame that's in the pool. Only `record` so much as touches a pixel. It lends one buffer to the camera, and otherwise reads pixels only to count the changes.
-- `record`, `replay`, `next_view`, `pixels` and `forget` don't allocate, apart from what your camera does.
+- No call that changes the mirror copies a frame that's in the pool. Only `record` and `import_sign` so much as touch a pixel. `record` lends one buffer to the camera, and otherwise reads pixels only to count the changes. `import_sign` only sees the buffers that it lends to your reader, and doesn't allocate while it reads the frames.
+- `record`, `replay`, `next_view`, `pixels`, `forget` and `export_sign` don't allocate, apart from what your camera or writer does.
 
 ### Where the proofs stop
-- The claims on `record` are proved for the cameras in this package, one of which writes any picture and can fail partway (proved.stet). What your camera copies is up to you.
-- The claims against copying take it that `fill` and `lend`, in slot.stet, are the only ways to the pixels. While the camera has its buffer, they rule out a copy into new memory, but not one into memory that was set aside earlier. They leave out `live`, `is_kept`, `replaying` and `room_to_save`, which can't store or return pixels.
-- The counts of frames, recorded and replayed, are checked for overflow at run time.
+- The claims on `record` are proved for the cameras in this package, one of which writes any picture and can fail partway (proved.stet). So are those on export and import, for a writer that can fail at any piece and a reader that gives any bytes, and can run out or fail. What your own code copies is up to you.
+- The claims on the stored form are about the pieces that pass through `Writer.put` and `Reader.fill`, in stored.stet. They take it that nothing else calls your writer or reader.
+- The claims against copying take it that `fill` and `lend`, in slot.stet, are the only ways to the pixels. While a buffer is lent to your camera, reader or writer, they rule out a copy into new memory, but not one into memory that was set aside earlier. They leave out `live`, `is_kept`, `replaying`, `room_to_save`, `name_of` and `favorite_named`, which can't store or return pixels.
+- The counts of frames, recorded, imported and replayed, are checked for overflow at run time.
 
 ## What's only tested
-Which reason a refusal gives, the order of the favorites after one is forgotten, that a gently swaying figure is paused from one frame to the next, and the simulated camera. tests/model.tests compares the mirror with a model that never forgets a frame, and test/hour.stet checks each replayed frame through an hour of practice.
+Which signs an import refuses, which reason a refusal gives where that isn't said above, that a reader's or writer's failure is passed on, the order of the favorites after one is forgotten, that a gently swaying figure is paused from one frame to the next, and the simulated camera. tests/model.tests compares the mirror with a model that never forgets a frame, test/hour.stet checks each replayed frame through an hour of practice, and test/longest_sign.stet takes the longest sign through a file.
 
 ## Speed
 At 160 × 120, recording and replaying a frame takes about 5 µs, including the camera's write, and the default pool takes 35 MB. A frame that ends an attempt takes about 10 µs. At 320 × 240 those are 22 µs and 27 µs. bench/main.stet measures them.
 
 Allowing for a sway takes longer the more of the picture has changed. If all of it has, a frame takes about 20 µs at 160 × 120, and 6 ms at 1920 × 1080 with a `sway` of 8.
+
+At 160 × 120, the longest sign is 4.9 MB, and takes a few milliseconds to export to memory or import from it.
