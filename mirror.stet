@@ -13,7 +13,7 @@ import ./pool { Pool }
 import ./replay as playback { Replay, replay_length }
 import ./settings as setup
 import ./slot { Slot }
-import ./stored { Header, Reader, Sign, Writer, joined }
+import ./stored { Header, Reader, Sign, Writer, joined, parts_add_up }
 
 pub type Attempt = handles.Attempt
 pub type BadSettings = setup.BadSettings
@@ -486,7 +486,9 @@ pub fn Mirror.export_sign<E>(self, attempt: Attempt, write: fn([u8]) fails E) fa
   // Nothing is written for an attempt that isn't kept.
   claim if not @is_kept(attempt) { fails :not_kept and Writer.put never called } except [write]
   claim if succeeds {
-    any Writer.put_checksum(writer, _) returned _ { @sign(attempt).is_stored_as(writer.bytes) }
+    any Writer.put_checksum(writer, _) returned _ {
+      @sign(attempt, @name_of(attempt) else "").is_stored_as(writer.bytes)
+    }
   }
 
   if not @is_kept(attempt) { fail :not_kept }
@@ -505,12 +507,17 @@ pub fn Mirror.export_sign<E>(self, attempt: Attempt, write: fn([u8]) fails E) fa
   if not name.is_empty() { writer.put(name, write) }
   spec before = writer.bytes
   for number in attempt.span.start..attempt.span.end {
-    invariant writer.bytes == before + joined(@pictures(attempt.span.start, number))
+    invariant writer.bytes == before + joined(@pool.pictures(attempt.span.start, number))
 
-    writer.put(@pool.pixels(number) else panic("a kept attempt is in the pool"), write)
+    pixels = @pool.pixels(number) else panic("a kept attempt is in the pool")
+    writer.put(pixels, write)
+    proof one_more_picture(@pool, attempt.span.start, number)
   }
 
   writer.put_checksum(write)
+
+  // As in `import_sign`, this keeps the proof quick for each app's writer.
+  proof parts_add_up(@sign(attempt, name), header, header.bytes(), writer.bytes)
 }
 
 // Adds a stored sign as the last favorite, under `name` if that's given. `read` is lent a buffer
@@ -559,14 +566,15 @@ pub fn Mirror.import_sign<E>(
   claim if succeeds {
     any Reader.ends_with_checksum(reader, _) returned true {
       any Reader.name(_, _, _) returned some(stored_name) {
-        Sign { ..@sign(result), name: stored_name.bytes }.is_stored_as(reader.bytes)
-          and (name is not none or @sign(result).name == stored_name.bytes)
+        @sign(result, stored_name).is_stored_as(reader.bytes)
+          and (name is not none or (@name_of(result) else "") == stored_name)
       }
     }
   }
 
   var reader = Reader.new()
   header = reader.header(read) else fail :damaged
+  spec start = reader.bytes
   stored_name = reader.name(header, read) else fail :damaged
   size = @size_to_import(header)
   new_name: Name? = if name is none and stored_name.is_empty() {
@@ -580,11 +588,17 @@ pub fn Mirror.import_sign<E>(
   read_frames(edit @pool, span, edit reader, read)
   if not reader.ends_with_checksum(read) { fail :damaged }
 
+  spec pictures = @pool.spare_pictures(size)
   @pool.keep_spare(span)
   favorite = Attempt.imported(span, Size(header.lead_in))
   @favorites.push(favorite)
   @saved_frames += size
   if new_name is some(given) { @names.put(favorite, given) }
+
+  // The favorite is made of the parts that were read. Each app's reader is proved anew, and these
+  // steps keep that quick.
+  prove @pool.pictures(span.start, span.end) == pictures
+  proof parts_add_up(@sign(favorite, stored_name), header, start, reader.bytes)
   favorite
 }
 
@@ -708,6 +722,15 @@ fn newest_movement(pool: Pool, still_since: Int, gauge: Gauge) -> Int {
   max(sudden, gauge.strayed_pixels(pose, newest))
 }
 
+proof fn one_more_picture(pool: Pool, start: Int, number: Int) {
+  require pool.lowest <= start <= number < pool.recorded and (start >= 0 or number < 0)
+
+  claim joined(pool.pictures(start, number + 1))
+    == joined(pool.pictures(start, number)) + pool.picture(number)
+
+  prove pool.pictures(start, number + 1) == pool.pictures(start, number) + [pool.picture(number)]
+}
+
 // Live recording's room, written apart from the code that works it out.
 spec fn Mirror.frames_needed(self) -> Int {
   3 * (@plan.lead_in + @plan.longest_attempt) + @plan.hold + 1
@@ -751,19 +774,15 @@ internal spec fn Mirror.filmed(self) -> [List<u8>] { @pool.filmed }
 // What a frame showed when it was filmed or imported.
 internal spec fn Mirror.picture(self, number: Int) -> [u8] { @pool.picture(number) }
 
-spec fn Mirror.pictures(self, start: Int, end: Int) -> [List<u8>] {
-  range_list(start, end).map(number => @picture(number))
-}
-
-// A kept attempt's pictures, and all else that's stored with them.
-internal spec fn Mirror.sign(self, attempt: Attempt) -> Sign {
+// What's stored for a kept attempt, under this name.
+internal spec fn Mirror.sign(self, attempt: Attempt, name: Str) -> Sign {
   Sign {
     width: @plan.gauge.width,
     height: @plan.gauge.height,
     frames_per_second: @plan.frames_per_second,
     lead_in: attempt.lead_in,
-    name: (@name_of(attempt) else "").bytes,
-    pictures: @pictures(attempt.span.start, attempt.span.end),
+    name: name.bytes,
+    pictures: @pool.pictures(attempt.span.start, attempt.span.end),
   }
 }
 

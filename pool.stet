@@ -222,6 +222,12 @@ pub spec fn Pool.picture(self, number: Int) -> [u8] {
   if number >= 0 { @filmed.get(number) else [] } else { @imported.get(number - @lowest) else [] }
 }
 
+// The same for the frames from `start` up to `end`, which are all of one kind.
+pub spec fn Pool.pictures(self, start: Int, end: Int) -> [List<u8>] {
+  if 0 <= start <= end <= @filmed.size { return @filmed[start..end] }
+  if @lowest <= start <= end <= 0 { @imported[start - @lowest..end - @lowest] } else { [] }
+}
+
 pub spec fn Pool.keeps(self, number: Int) -> Bool {
   any i in 0..@kept { @slots[i].number == number }
 }

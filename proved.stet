@@ -5,7 +5,7 @@ import ./mirror { Attempt, Event, Mirror, Refusal, Speed, View, read_frames }
 import ./pool { Pool }
 import ./replay { Replay, first_movement, position, replay_length, shows_step }
 import ./slot { Slot }
-import ./stored { Reader, Sign, joined }
+import ./stored { Reader, joined }
 
 pub data Unplugged {}
 
@@ -91,8 +91,8 @@ pub proof fn a_sign_comes_back_as_it_was(
   bytes: [u8],
 ) {
   require lesson.is_kept(taught), home.is_kept(favorite)
-  require lesson.sign(taught).is_stored_as(bytes)
-  require Sign { ..home.sign(favorite), name: stored_name.bytes }.is_stored_as(bytes)
+  require lesson.sign(taught, lesson.name_of(taught) else "").is_stored_as(bytes)
+  require home.sign(favorite, stored_name).is_stored_as(bytes)
 
   claim stored_name == (lesson.name_of(taught) else "")
   claim favorite.size() == taught.size() and favorite.lead_in == taught.lead_in
@@ -100,8 +100,8 @@ pub proof fn a_sign_comes_back_as_it_was(
     home.picture(favorite.span.start + index) == lesson.picture(taught.span.start + index)
   }
 
-  sent = lesson.sign(taught)
-  received = home.sign(favorite)
+  sent = lesson.sign(taught, lesson.name_of(taught) else "")
+  received = home.sign(favorite, stored_name)
   prove lesson.frame_size() == home.frame_size()
   prove every index in 0..taught.size() { sent.pictures[index].size == lesson.frame_size() } by {
     handles_show_the_attempt(lesson, taught, index)

@@ -99,6 +99,8 @@ internal fn Reader.fill<E>(edit self, edit piece: [u8], read: fn(edit [u8]) -> B
 }
 
 internal fn Reader.header<E>(edit self, read: fn(edit [u8]) -> Bool fails E) -> Header? fails E {
+  claim if succeeds and result is some(header) and (old @bytes).is_empty() { header.is_in(@bytes) }
+
   var bytes = [u8(0); header_size]
   if @fill(edit bytes, read) { Header.parse(bytes) } else { none }
 }
@@ -136,6 +138,8 @@ internal spec data Sign {
 }
 
 internal spec fn Sign.is_stored_as(self, bytes: [u8]) -> Bool {
+  opaque
+
   bytes.size >= 50
     and bytes[..5] == ['S', 'I', 'G', 'N', 1]
     and bytes.load_le64(5) == @width
@@ -166,4 +170,14 @@ internal spec fn Header.is_in(self, bytes: [u8]) -> Bool {
     and bytes.load_le64(29) == @frames
     and bytes.load_le64(37) == @lead_in
     and bytes[45] == @name_size
+}
+
+// A sign's parts, one after another, are its stored form.
+internal proof fn parts_add_up(sign: Sign, header: Header, start: [u8], bytes: [u8]) {
+  require header.is_in(start) and is_sealed(start + sign.name + joined(sign.pictures), bytes)
+  require header.width == sign.width and header.height == sign.height
+  require header.frames_per_second == sign.frames_per_second and header.lead_in == sign.lead_in
+  require header.frames == sign.pictures.size and header.name_size == sign.name.size
+
+  claim sign.is_stored_as(bytes)
 }
