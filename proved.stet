@@ -129,12 +129,7 @@ proof fn splits_one_way(a: [List<u8>], b: [List<u8>]) {
 
   decreases a.size
 
-  if a.size > 0 {
-    prove joined(a) == a[0] + joined(a[1..]) and joined(b) == b[0] + joined(b[1..])
-    prove a[0] == joined(a)[..a[0].size] == b[0]
-    prove joined(a[1..]) == joined(a)[a[0].size..] == joined(b[1..])
-    splits_one_way(a[1..], b[1..])
-  }
+  if a.size > 0 { splits_one_way(a[1..], b[1..]) }
 }
 
 // A caller who goes through a kept attempt's handles sees each picture of it, in order.

@@ -57,10 +57,7 @@ fn Header.parse(bytes: [u8; header_size]) -> Header? {
 internal type Writer { checksum: u32 = 0, pub readonly bytes: ProofOnly<List<u8>> = proof_only([]) }
   claim @checksum == crc.crc32_of(0, @bytes)
 
-internal fn Writer.new() -> Writer {
-  proof crc.crc32_of_concatenation(0, [], [])
-  Writer {}
-}
+internal fn Writer.new() -> Writer { Writer {} }
 
 internal fn Writer.put<E>(edit self, piece: [u8], write: fn([u8]) fails E) fails E {
   claim if succeeds { @bytes == old @bytes + piece }
@@ -82,10 +79,7 @@ internal fn Writer.put_checksum<E>(edit self, write: fn([u8]) fails E) fails E {
 internal type Reader { checksum: u32 = 0, pub readonly bytes: ProofOnly<List<u8>> = proof_only([]) }
   claim @checksum == crc.crc32_of(0, @bytes)
 
-internal fn Reader.new() -> Reader {
-  proof crc.crc32_of_concatenation(0, [], [])
-  Reader {}
-}
+internal fn Reader.new() -> Reader { Reader {} }
 
 internal fn Reader.fill<E>(edit self, edit piece: [u8], read: fn(edit [u8]) -> Bool fails E) -> Bool
     fails E {
