@@ -24,11 +24,9 @@ None.
 - A replay that's over keeps its frames until it's stopped or replaced, so it can still be watched again or saved.
 - Side by side, the two first movements come together. The side with less lead-in waits on its first frame, and the shorter side rests on its last. An attempt that was too long to keep its first movement lines up by its first frame.
 - Saving an attempt twice takes room once, and leaves its name alone. Importing a sign twice makes two favorites.
-- A name is 1 to 100 bytes of UTF-8, compared exactly. Naming is refused for a non-favorite, then a bad name, then a name that another favorite has.
+- Names are compared exactly, byte for byte. Giving a favorite the name that it already has does nothing.
 - Only a favorite has a name. Forgetting it frees the name, even if it's still kept, and it's unnamed if it's then exported or saved again.
-- Any kept attempt can be exported, which changes nothing.
-- An import adds a new last favorite, with the stored frames, lead-in and name, or a name that the app gives instead. It reads nothing past the sign's end. Of its refusals, the first that applies is given: a damaged header or stored name, a mismatch, too long, a bad or taken name, no room, and then damage to the rest.
-- If the app's reading or writing fails, that failure is passed on.
+- An import keeps its stored lead-in, even if that's longer than this mirror's, and `shortest_attempt` doesn't apply to it. A bad stored name is damage, even if the app gives another.
 - A favorite can't be forgotten while it's beside a replay. If it's the attempt that's being replayed, it can, and the replay goes on.
 - If the camera fails, that frame isn't recorded, and doesn't count as time, however many fail. So signing before and after an outage can be one attempt, which replays with no gap.
 - A camera has to fill its whole buffer, and the pool has to fit in memory. Neither is checked.
