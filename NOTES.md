@@ -7,11 +7,13 @@ None.
 1. If I pause for less than the hold time, it's still one attempt, and moving slowly isn't pausing, so long as I go further than the sway. If I pause for that long it's over, even if I sway gently within the setting. A quick sway of a sharp edge is movement, whatever the setting.
 2. What I'm watching, and what I've saved, is never recorded over.
 3. A replay shows every frame of my attempt, in the order that I signed it, at any speed.
-4. The camera always has room for my next attempt and its lead-in. A save or an import that would take that room is refused, and changes nothing.
+4. The camera always has room for my next attempt and its lead-in. A save, an import or a longer hold that would take that room is refused, and changes nothing.
 5. A frame is never copied, and its handle, imported or not, never shows me some other frame. A handle is good only with the mirror that it came from, which nothing checks.
 6. A movement that's too short to be an attempt never costs me the sign before it.
 7. A sign that I export comes back exactly as it was. An import that's refused or fails leaves no part of a sign behind.
 8. Importing never disturbs what I'm signing, watching or have saved. It isn't time or movement, and only old frames that no attempt could still need may leave the pool sooner.
+9. Each pause is judged by the hold that I last chose, even if it had begun by then. A movement that has ended stays ended.
+10. Changing the hold never disturbs what I'm watching or have saved, and is never taken for a sign.
 
 ## Other rules
 - Live recording keeps room for the longest attempt with its lead-in and its closing pause, for the latest attempt, and for one replay. Favorites, saved or imported, may have all the rest.
@@ -31,4 +33,8 @@ None.
 - If the camera fails, that frame isn't recorded, and doesn't count as time, however many fail. So signing before and after an outage can be one attempt, which replays with no gap.
 - A camera has to fill its whole buffer, and the pool has to fit in memory. Neither is checked.
 - Moving the simulated hand in 0 frames does nothing.
-- Settings are fixed when the mirror is made. A new hold time takes a new mirror, which starts with no favorites.
+- The hold can be changed between any two frames, and the other settings are fixed. A new hold is rounded up to whole frames, and one of 0 or less is out of range. One that comes to the same number of frames does nothing.
+- A change of hold ends nothing. The next still frame ends a movement if it brings the pause to the new hold or beyond, and a moving frame carries it on.
+- A longer hold takes its room from the favorites'. If they've used it, the hold is refused as `pool_too_small`, with the size that it and they would need.
+- A shorter hold gives its room back at once, except what a pause that has outlasted it still needs. That comes back with the next frame.
+- Between attempts, a longer hold doesn't look further back than the old one was about to. It keeps to that frame until it's a whole hold ago.
