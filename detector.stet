@@ -16,9 +16,13 @@ pub type Detector {
   // The attempt that's under way, from its first moving frame to its latest.
   pub readonly attempt: Span? = none,
 
+  // The earliest frame that a later one may be compared with between attempts. It follows a hold
+  // behind the frames, but never goes back, so a longer hold can't bring up an old picture.
+  pub readonly horizon: Int = 0,
+
   // Whether each frame so far moved.
   pub readonly moved: ProofOnly<List<Bool>> = proof_only([]),
-} where hold >= 1 and seen >= 0
+} where hold >= 1 and seen >= 0 and horizon >= 0
   claim @moved.size == @seen
   claim if @attempt is some(span) {
     span.start >= 0
@@ -44,10 +48,18 @@ pub fn Detector.new(hold: Size) -> Detector {
   Detector { hold }
 }
 
+// Has a new hold apply from the next frame. No frame before `oldest` can be compared with any more.
+pub fn Detector.set_hold(edit self, hold: Size, oldest: Int) {
+  require hold >= 1
+
+  @hold = hold
+  @horizon = max(@horizon, oldest)
+}
+
 // The frame that the next one has to look like, for the pause to go on. It's the last that moved,
 // but never more than a hold ago, so that daylight fading over minutes isn't taken for an attempt.
 pub fn Detector.still_since(self) -> Int {
-  if @attempt is some(span) { span.end - 1 } else { max(@seen - @hold, 0) }
+  if @attempt is some(span) { span.end - 1 } else { max(@seen - @hold, @horizon) }
 }
 
 // Takes the next frame, and returns the attempt that it finishes, if there is one.
@@ -82,6 +94,7 @@ pub fn Detector.observe(edit self, is_moving: Bool) -> Span? {
 
   number = @seen
   @seen += 1
+  @horizon = max(@horizon, @seen - @hold)
   @moved = proof_only(@moved + [is_moving])
   if is_moving {
     @attempt = Span { start: @attempt?.start else number, end: @seen }

@@ -1,8 +1,13 @@
-// Each x is a frame that moved. Returns the start and the end of each attempt that finished.
+// Each x is a frame that moved, and a digit is a new hold. Returns the start and the end of each
+// attempt that finished.
 fn attempts(frames: Str, hold: Size) -> List<(Int, Int)> {
   var detector = Detector.new(hold), found = List<(Int, Int)>()
   for frame in frames.bytes {
-    if detector.observe(frame == 'x') is some(span) { found.push((span.start, span.end)) }
+    if frame.to_digit(10) is some(new_hold) {
+      detector.set_hold(new_hold, oldest: 0)
+    } else if detector.observe(frame == 'x') is some(span) {
+      found.push((span.start, span.end))
+    }
   }
 
   found
@@ -29,4 +34,27 @@ test "the attempts are what's left when the frames are split at the long pauses"
     found = attempts(frames, hold).map(((start, end)) => frames[start..end])
     expect found == expected.filter(part => not part.is_empty())
   }
+}
+
+test "a longer hold applies to a pause that has begun, but not to a movement that has ended" {
+  expect attempts(".x.4..x....", hold: 2) == [(1, 6)]
+  expect attempts(".x..4x....", hold: 2) == [(1, 2), (4, 5)]
+}
+
+test "a pause that has outlasted a shorter hold only ends with another still frame" {
+  expect attempts(".x...2", hold: 5).is_empty()
+  expect attempts(".x...2.", hold: 5) == [(1, 2)]
+  expect attempts(".x...2x..", hold: 5) == [(1, 6)]
+}
+
+test "a longer hold keeps to the frame that was to be compared with, until it's a hold ago" {
+  var detector = Detector.new(2), compared = List<Int>()
+  for _ in 0..10 { _ = detector.observe(false) }
+  detector.set_hold(4, oldest: 0)
+  for _ in 0..5 {
+    compared.push(detector.still_since())
+    _ = detector.observe(false)
+  }
+
+  expect compared == [8, 8, 8, 9, 10]
 }
