@@ -125,11 +125,12 @@ pub unique type Mirror {
 
   // The ring has all that the next attempt could need.
   claim end_of(@latest) <= @pool.oldest
-  claim @pool.oldest <= max(end_of(@latest), @pool.recorded - @plan.clip_size() - @plan.hold)
+  claim @pool.oldest
+    <= max(end_of(@latest), (@detector.attempt?.end else @pool.recorded) - @plan.clip_size())
   claim if @detector.attempt is some(movement) { end_of(@latest) <= movement.start }
 
   // The pause after the latest attempt stays in the ring, so the newest frame is always there.
-  claim if @latest is some(attempt) { attempt.span.end + @plan.hold <= @pool.recorded }
+  claim end_of(@latest) <= @detector.horizon and @pool.oldest <= @detector.still_since()
 
   // An import is never the latest attempt.
   claim if @latest is some(attempt) { attempt.span.start >= 0 }
@@ -140,12 +141,12 @@ pub unique type Mirror {
   // Small changes don't add up unseen during a pause.
   claim if @detector.attempt is some(movement) { @stays_put(movement.end - 1) }
 
-  // Only `forget` loses a favorite, and no call changes the settings.
+  // Only `forget` loses a favorite, and only `set_hold` changes a setting.
   claim every pub method except [forget] {
     every favorite in old @favorites { @favorites.has(favorite) }
   }
 
-  claim every pub method { @plan == old @plan }
+  claim every pub method except [set_hold] { @plan == old @plan }
 
   // Only `save` and `import_sign` add one.
   claim every pub method except [save, import_sign, forget] { @favorites == old @favorites }
@@ -159,7 +160,7 @@ pub unique type Mirror {
   }
 
   // Nothing but a new frame can end an attempt, or change which is the latest.
-  claim every pub method except [record] {
+  claim every pub method except [record, set_hold] {
     @latest == old @latest and @movement == old @movement and identical(@detector, old @detector)
   }
 
@@ -305,6 +306,22 @@ pub fn Mirror.record<E>(edit self, capture: fn(edit [u8]) fails E) -> Event fail
   }
 
   if movement.size() > @plan.longest_attempt { :too_long(attempt) } else { :finished(attempt) }
+}
+
+// Changes the hold from the next frame on, even for a pause that has begun. A longer one takes its
+// room from the favorites', and is refused as `pool_too_small` if they've used that.
+pub fn Mirror.set_hold(edit self, hold: Duration) fails BadSettings {
+  claim never allocates
+
+  // It isn't time or movement, and ends nothing.
+  claim @latest == old @latest and @movement == old @movement
+  claim @detector.attempt == old @detector.attempt and @detector.moved == old @detector.moved
+  claim identical(@pool, old @pool) and identical(@playing, old @playing)
+
+  plan = @plan.with_hold(hold, @saved_frames)
+  if plan.hold == @plan.hold { return }
+  @plan = plan
+  @detector.set_hold(plan.hold, @pool.oldest)
 }
 
 // The newest frame, for a live picture.

@@ -105,6 +105,15 @@ internal fn Settings.plan(self) -> Plan fails BadSettings {
   }
 }
 
+// The same plan with another hold, unless the pool has no room for it beside the saved frames.
+internal fn Plan.with_hold(self, time: Duration, saved_frames: Size) -> Plan fails BadSettings {
+  if time <= 0s { fail :out_of_range("hold") }
+  hold = frames_in(time, @frames_per_second)
+  needed = live_frames(@clip_size(), hold) + saved_frames
+  if @pool_frames < needed { fail :pool_too_small(needed) }
+  Plan { ..self, hold: Size(hold) }
+}
+
 // The most frames that an attempt can have, with its lead-in.
 internal fn Plan.clip_size(self) -> Size { @lead_in + @longest_attempt }
 

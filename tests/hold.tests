@@ -1,0 +1,146 @@
+import mirror { Attempt, Event, Mirror, Settings }
+import ../camera { Camera, Point, at_rest }
+import ./lesson { exported, record_all, tiny }
+
+// Live recording needs 3 * (1 + 6) + 2 + 1 = 24 of these frames, which leaves 16 for favorites.
+const roomy = Settings { ..tiny, longest_attempt: 6s, pool_frames: 40 }
+
+table picture(letter: u8) -> [u8; 2] {
+  'A'  => [10, 10]
+  'B'  => [50, 10]
+  else => [50, 90]
+}
+
+fn show(edit practice: Mirror, letters: Str) -> List<Text> {
+  record_all(edit practice, letters.bytes.map(letter => picture(letter)[..])).map(described)
+}
+
+fn described(event: Event) -> Text {
+  match event {
+    :waiting => "waiting"
+    :signing => "signing"
+    :finished(attempt) => frames_of(attempt)
+    :too_long(attempt) => "too long, {frames_of(attempt)}"
+    :too_short => "too short"
+  }
+}
+
+fn frames_of(attempt: Attempt) -> Text {
+  first = attempt.frame(0)?.number else panic("an attempt has a frame")
+  "{first} to {first + attempt.size() - 1}"
+}
+
+fn times(count: Size, event: Text) -> List<Text> { List.filled(count, event) }
+
+// Films a sign that's held for a second. Returns each attempt, with the frame that finished it.
+fn sign_slowly(edit camera: Camera, edit practice: Mirror) -> List<(Text, Int)> {
+  camera.pause(30)
+  camera.move_hand(Point { x: 55, y: 48 }, 12)
+  camera.pause(30)
+  camera.move_hand(at_rest, 12)
+  camera.pause(60)
+  var found = List<(Text, Int)>()
+  while camera.frames_left() > 0 {
+    event = practice.record((edit pixels) => camera.capture(edit pixels))
+    if event is not :waiting | :signing {
+      found.push((described(event), practice.live()?.number else panic("a frame was recorded")))
+    }
+  }
+
+  found
+}
+
+test "a longer hold mends a sign that was split, and the favorite stays" {
+  var camera = Camera.new(160, 120), practice = Mirror.new(Settings { width: 160, height: 120 })
+  expect sign_slowly(edit camera, edit practice) == [("15 to 41", 65), ("57 to 83", 107)]
+  down = try practice.latest
+  practice.save(down)
+  practice.set_name(down, "DOWN")
+  bytes = exported(practice, down)
+
+  practice.set_hold(1.5s)
+  expect sign_slowly(edit camera, edit practice) == [("159 to 227", 272)]
+  expect practice.favorite_named("DOWN") == down and frames_of(down) == "57 to 83"
+  expect exported(practice, down) == bytes
+}
+
+test "a longer hold applies to a pause that has begun" {
+  var practice = Mirror.new(roomy)
+  _ = show(edit practice, "AABB")
+  practice.set_hold(4s)
+  (letters, signing, frames) = each(("BBB", 2, "1 to 2"), ("BBCCCCC", 6, "1 to 6"))
+  expect show(edit practice, letters) == times(signing, "signing") + [frames]
+}
+
+test "a shorter hold ends nothing until the next still frame" {
+  var practice = Mirror.new(roomy)
+  practice.set_hold(5s)
+  _ = show(edit practice, "AABBBB")
+  practice.set_hold(2s)
+  expect practice.latest is none
+  (letters, signing, frames) = each(("B", 0, "1 to 2"), ("CCC", 2, "1 to 6"))
+  expect show(edit practice, letters) == times(signing, "signing") + [frames]
+}
+
+test "a longer hold doesn't bring back a movement that has ended" {
+  var practice = Mirror.new(roomy)
+  expect show(edit practice, "AABBB")[4] == "1 to 2"
+  latest = practice.latest
+  practice.set_hold(6s)
+  expect show(edit practice, "BBBBBBBB") == times(8, "waiting") and practice.latest == latest
+}
+
+test "nor does it join that movement to the next" {
+  var practice = Mirror.new(roomy)
+  _ = show(edit practice, "AABBB")
+  practice.set_hold(6s)
+  expect show(edit practice, "CCCCCCC") == times(6, "signing") + ["4 to 5"]
+}
+
+test "a hold of 0 or less is refused, and the old one stays" {
+  var practice = Mirror.new(roomy)
+  for hold in [0s, -1s] { expect practice.set_hold(hold) fails :out_of_range("hold") }
+  expect show(edit practice, "AABBB")[4] == "1 to 2"
+}
+
+test "a new hold is rounded up to whole frames" {
+  var practice = Mirror.new(roomy)
+  practice.set_hold(2001ms)
+  for hold in [0s, -1s] { expect practice.set_hold(hold) fails :out_of_range("hold") }
+  expect show(edit practice, "AABBBB")[4..] == ["signing", "1 to 2"]
+}
+
+test "the live picture, the replay and the favorite carry on" {
+  var practice = Mirror.new(roomy)
+  _ = show(edit practice, "AABBB")
+  attempt = try practice.latest
+  practice.save(attempt)
+  bytes = exported(practice, attempt)
+  practice.replay(attempt, speed: 50)
+  _ = practice.next_view()
+
+  for hold in [4s, 1s, 1s] { practice.set_hold(hold) }
+  expect practice.live()?.number == 4 and exported(practice, attempt) == bytes
+  var seen = List<List<u8>>()
+  while practice.next_view() is some(view) { seen.push(try practice.pixels(view.attempt)) }
+  expect seen == [[10, 10], [50, 10], [50, 10]]
+}
+
+test "a longer hold may take the last spare frame, but not one more" {
+  var practice = Mirror.new(roomy)
+  _ = show(edit practice, "AABBB")
+  favorite = try practice.latest
+  practice.save(favorite)
+  expect practice.set_hold(17s) fails :pool_too_small(41)
+  expect practice.set_hold(Duration.from_ms(Int.max_value())) fails :pool_too_small(_)
+  expect practice.room_to_save() == 14
+
+  practice.set_hold(16s)
+  expect practice.room_to_save() == 0
+  expect show(edit practice, "ABABA" + "C".repeat(17)) == times(21, "signing") + ["4 to 10"]
+  expect practice.save(try practice.latest) fails :no_room(7)
+  practice.set_hold(9s)
+  practice.save(try practice.latest)
+  practice.forget(favorite)
+  practice.set_hold(11s)
+}
