@@ -62,6 +62,12 @@ pub fn Detector.still_since(self) -> Int {
   if @attempt is some(span) { span.end - 1 } else { max(@seen - @hold, @horizon) }
 }
 
+// How far beyond the hold the next still frame would take the pause. It's 0 unless the hold has
+// just been shortened.
+pub fn Detector.overrun(self) -> Int {
+  if @attempt is some(span) { max(@seen - span.end - (@hold - 1), 0) } else { 0 }
+}
+
 // Takes the next frame, and returns the attempt that it finishes, if there is one.
 pub fn Detector.observe(edit self, is_moving: Bool) -> Span? {
   claim @moved == old @moved + [is_moving] and @hold == old @hold

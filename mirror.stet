@@ -121,7 +121,8 @@ pub unique type Mirror {
 
   // No frame is kept for nothing, and the favorites stay within their room.
   claim @pool.kept <= frames_held(@latest, @playing?.attempt, @favorites)
-  claim @saved_frames == frames_in(@favorites) and @saved_frames <= @plan.room_for_favorites()
+  claim @saved_frames == frames_in(@favorites)
+  claim @saved_frames <= @plan.room_for_favorites() - @detector.overrun()
 
   // The ring has all that the next attempt could need.
   claim end_of(@latest) <= @pool.oldest
@@ -440,7 +441,7 @@ pub fn Mirror.save(edit self, attempt: Attempt) fails Refusal {
 pub fn Mirror.room_to_save(self) -> Int {
   claim result >= 0 and result == @plan.pool_frames - frames_in(@favorites) - @frames_needed()
 
-  @plan.room_for_favorites() - @saved_frames
+  @plan.room_for_favorites() - @detector.overrun() - @saved_frames
 }
 
 // Gives a favorite's room back, and frees its name. If it's the latest attempt, or is being
@@ -748,9 +749,15 @@ proof fn one_more_picture(pool: Pool, start: Int, number: Int) {
   prove pool.pictures(start, number + 1) == pool.pictures(start, number) + [pool.picture(number)]
 }
 
-// Live recording's room, written apart from the code that works it out.
+// Live recording's room, written apart from the code that works it out. The closing pause is as
+// long as the hold, or as the pause so far and one more frame.
 spec fn Mirror.frames_needed(self) -> Int {
-  3 * (@plan.lead_in + @plan.longest_attempt) + @plan.hold + 1
+  3 * (@plan.lead_in + @plan.longest_attempt) + max(@plan.hold, @pause() + 1) + 1
+}
+
+// How many frames the movement that's under way has paused for.
+spec fn Mirror.pause(self) -> Int {
+  if @detector.attempt is some(movement) { @pool.recorded - movement.end } else { 0 }
 }
 
 // How many pixels differ between two frames. The first frame has nothing to differ from.

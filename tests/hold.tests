@@ -1,18 +1,16 @@
 import mirror { Attempt, Event, Mirror, Settings }
 import ../camera { Camera, Point, at_rest }
-import ./lesson { exported, record_all, tiny }
+import ./lesson { bring_in, exported, mum, pictures, record_all, tiny, unnamed }
 
 // Live recording needs 3 * (1 + 6) + 2 + 1 = 24 of these frames, which leaves 16 for favorites.
 const roomy = Settings { ..tiny, longest_attempt: 6s, pool_frames: 40 }
 
-table picture(letter: u8) -> [u8; 2] {
-  'A'  => [10, 10]
-  'B'  => [50, 10]
-  else => [50, 90]
-}
+const abc: List<List<u8>> = [[10, 10], [50, 10], [50, 90]]
+
+fn spelled(letters: Str) -> List<List<u8>> { letters.bytes.map(letter => abc[letter - 'A']) }
 
 fn show(edit practice: Mirror, letters: Str) -> List<Text> {
-  record_all(edit practice, letters.bytes.map(letter => picture(letter)[..])).map(described)
+  record_all(edit practice, spelled(letters)).map(described)
 }
 
 fn described(event: Event) -> Text {
@@ -123,7 +121,7 @@ test "the live picture, the replay and the favorite carry on" {
   expect practice.live()?.number == 4 and exported(practice, attempt) == bytes
   var seen = List<List<u8>>()
   while practice.next_view() is some(view) { seen.push(try practice.pixels(view.attempt)) }
-  expect seen == [[10, 10], [50, 10], [50, 10]]
+  expect seen == spelled("ABB")
 }
 
 test "a longer hold may take the last spare frame, but not one more" {
@@ -143,4 +141,30 @@ test "a longer hold may take the last spare frame, but not one more" {
   practice.save(try practice.latest)
   practice.forget(favorite)
   practice.set_hold(11s)
+}
+
+test "a pause that has outlasted a shorter hold keeps its room until the next frame" {
+  var practice = Mirror.new(roomy)
+  practice.set_hold(18s)
+  _ = show(edit practice, "AABABABC" + "C".repeat(14))
+  practice.set_hold(1s)
+  expect practice.room_to_save() == 3
+  _ = bring_in(edit practice, mum())
+  expect bring_in(edit practice, unnamed()) fails :no_room(3)
+
+  (letter, event) = each(("C", "1 to 7"), ("A", "signing"))
+  expect show(edit practice, letter) == [event] and practice.room_to_save() == 14
+}
+
+test "imports after a shorter hold can't take the frames of the attempt that's about to end" {
+  var practice = Mirror.new(roomy)
+  practice.set_hold(18s)
+  _ = show(edit practice, "AABABAB" + "C".repeat(19))
+  practice.replay(try practice.latest)
+  _ = show(edit practice, "CABABAB" + "B".repeat(18) + "BABABAC" + "C".repeat(17))
+  practice.set_hold(1s)
+  while practice.room_to_save() >= 3 { _ = bring_in(edit practice, unnamed()) }
+
+  expect show(edit practice, "C") == ["51 to 57"]
+  expect pictures(practice, try practice.latest) == spelled("BABABAC")
 }
