@@ -1,6 +1,6 @@
 // Compares a mirror with a model that never forgets a frame, and so has no pool to get wrong.
 
-import mirror { Attempt, Event, Mirror, Refusal, Settings, Speed }
+import mirror { Attempt, BadSettings, Event, Mirror, Refusal, Settings, Speed }
 import random
 import ./lesson { bring_in, exported }
 import ./studio { contents, film_frame, shown, small }
@@ -23,6 +23,7 @@ type Step =
   | name(Few, Few)
   | store(Few)
   | bring_back(Few, Few?, Damage?)
+  | set_hold(Few)
 
 // Either is a count of bytes back from the end. Every sign has that many after its name.
 type Damage = cut(Short) | changed(Short)
@@ -138,9 +139,28 @@ fn Model.save(edit self, edit practice: Mirror, at: Int) {
 
 // How many frames live recording would lack if this were a favorite too.
 fn Model.short_by(self, taken: Take) -> Int {
+  @pool_needed(@settings.hold.seconds()) + taken.frames.size - @settings.pool_frames
+}
+
+// The frames that the favorites and live recording need. A pause that has begun takes at least one
+// more frame to end a movement, whatever the hold.
+fn Model.pool_needed(self, hold: Int) -> Int {
   clip = (@settings.lead_in + @settings.longest_attempt).seconds()
-  left = @settings.pool_frames - @favorites.sum(i => @takes[i].frames.size) - taken.frames.size
-  3 * clip + @settings.hold.seconds() + 1 - left
+  last_moved = numbers(@settled, @moved.size).last_where(i => @moved[i])
+  closing_pause = if last_moved is some(frame) { max(hold, @moved.size - frame) } else { hold }
+  3 * clip + closing_pause + 1 + @favorites.sum(i => @takes[i].frames.size)
+}
+
+fn Model.set_hold(edit self, edit practice: Mirror, hold: Int) {
+  refusal = refusal_of(() => practice.set_hold(1s * hold))
+  if hold <= 0 {
+    expect refusal == BadSettings.out_of_range("hold")
+  } else if @pool_needed(hold) > @settings.pool_frames {
+    expect refusal == BadSettings.pool_too_small(@pool_needed(hold))
+  } else {
+    expect refusal is none
+    @settings.hold = 1s * hold
+  }
 }
 
 fn Model.forget(edit self, edit practice: Mirror, at: Int) {
@@ -223,8 +243,10 @@ fn Model.take_step(edit self, edit practice: Mirror, step: Step) {
     :bring_back(pick, name, damage) => if not @stored.is_empty() {
       @bring_back(edit practice, @stored[pick % @stored.size], name.map(name_for), damage)
     }
+    :set_hold(hold) => @set_hold(edit practice, hold)
   }
 
+  expect practice.room_to_save() == @settings.pool_frames - @pool_needed(@settings.hold.seconds())
   expect practice.latest == @latest.map(at => @takes[at].handle)
   if practice.live() is some(frame) { expect shown(practice, frame) == @moved.size - 1 }
   expect practice.favorites == @favorites.map(at => @takes[at].handle)
@@ -251,7 +273,7 @@ fn Model.favorite(self, pick: Few) -> Int? {
 
 fn numbers(start: Int, end: Int) -> List<Int> { List.filled_by(end - start, i => start + i) }
 
-fn refusal_of(call: fn() fails Refusal) -> Refusal? {
+fn refusal_of<E>(call: fn() fails E) -> E? {
   call() catch refusal { return refusal }
   none
 }
@@ -286,8 +308,8 @@ test "it agrees with the model" (
 test "it agrees with the model through long sessions" {
   (seed, shortest) = (each(0..24), each(0, 3))
 
-  // The first 12 kinds of step leave out names and imports.
-  (kinds, length) = each((12, 400), (18, 600))
+  // The first 12 kinds of step leave out names and imports, and the first 18 keep to one hold.
+  (kinds, length) = each((12, 400), (18, 600), (22, 1000))
   var rng = random.new(seed)
   steps = List.filled_by(length, _ => {
     (a, b, speed) = (Few(rng.below(10)), Few(rng.below(10)), Speed(30 + rng.below(71)))
@@ -303,7 +325,8 @@ test "it agrees with the model through long sessions" {
       14 => Step.store(a)
       15 => Step.bring_back(a, none, none)
       16 => Step.bring_back(a, b, none)
-      else => Step.bring_back(a, none, if b < 5 { :cut(1 + b % 4) } else { :changed(1 + b % 4) })
+      17 => Step.bring_back(a, none, if b < 5 { :cut(1 + b % 4) } else { :changed(1 + b % 4) })
+      else => Step.set_hold(a)
     }
   })
 
