@@ -20,37 +20,42 @@ pub type Detector {
   // behind the frames, but never goes back, so a longer hold can't bring up an old picture.
   pub readonly horizon: Int = 0,
 
-  // Whether each frame so far moved.
+  // Whether each frame so far moved, and whether a movement was under way after it.
   pub readonly moved: ProofOnly<List<Bool>> = proof_only([]),
+  pub readonly under_way: ProofOnly<List<Bool>> = proof_only([]),
 } where hold >= 1 and seen >= 0 and horizon >= 0
-  claim @moved.size == @seen
+  claim @moved.size == @seen and @under_way.size == @seen
+  claim @horizon <= max(@seen - 1, 0)
   claim if @attempt is some(span) {
     span.start >= 0
-      and span.end <= @seen < span.end + @hold
+      and span.end <= @seen
       and @moved[span.start]
-      and is_still(@moved, span.start - @hold, span.start)
+      and is_idle(@under_way, span.start)
       and @moved[span.end - 1]
       and is_still(@moved, span.end, @seen)
   } else {
-    is_still(@moved, @seen - @hold, @seen)
+    is_idle(@under_way, @seen)
   }
 
-  // No pause within it was as long as the hold.
+  // No pause within it reached the hold that applied at the time.
   claim if @attempt is some(span) {
-    every start in span.start..span.end { not is_still(@moved, start, start + @hold) }
+    every number in span.start..@seen { @under_way[number] }
   }
+
+  // A movement that has ended is never seen again, whatever the hold is now.
+  claim if @attempt is none { is_still(@moved, @horizon, @seen) }
 
 pub fn Detector.new(hold: Size) -> Detector {
   require hold >= 1
 
-  claim result.hold == hold and result.seen == 0 and result.attempt is none
+  claim result.hold == hold and result.seen == 0 and result.attempt is none and result.is_steady()
 
   Detector { hold }
 }
 
 // Has a new hold apply from the next frame. No frame before `oldest` can be compared with any more.
 pub fn Detector.set_hold(edit self, hold: Size, oldest: Int) {
-  require hold >= 1
+  proved require hold >= 1 and oldest <= @still_since()
 
   @hold = hold
   @horizon = max(@horizon, oldest)
@@ -72,15 +77,21 @@ pub fn Detector.overrun(self) -> Int {
 pub fn Detector.observe(edit self, is_moving: Bool) -> Span? {
   claim @moved == old @moved + [is_moving] and @hold == old @hold
 
-  // An attempt ends exactly when the pause after a movement reaches the hold.
-  claim (result is not none) == ends_with_hold(@moved, @hold)
+  claim @under_way == old @under_way + [@attempt is not none]
 
-  // It ends with that movement, and no movement came within the hold before its start.
+  // An attempt is under way from a frame that moves until it ends.
+  claim (@attempt is not none) == (is_moving or (old @attempt is not none and result is none))
+
+  // It ends exactly when the pause after a movement reaches the hold, or is beyond it.
+  claim (result is not none)
+    == (old @attempt is not none and is_still(@moved, @seen - @hold, @seen))
+
+  // It ends with that movement, and none was under way before its start.
   claim if result is some(span) {
-    span.end == @seen - @hold
-      and span.start < @seen
+    span.end <= @seen - @hold
+      and is_still(@moved, span.end, @seen)
       and @moved[span.start]
-      and is_still(@moved, span.start - @hold, span.start)
+      and is_idle(@under_way, span.start)
   }
 
   // It's a twitch exactly if it's short, and what was a twitch before still is.
@@ -104,15 +115,16 @@ pub fn Detector.observe(edit self, is_moving: Bool) -> Span? {
   @moved = proof_only(@moved + [is_moving])
   if is_moving {
     @attempt = Span { start: @attempt?.start else number, end: @seen }
-    return none
   }
 
-  span = try @attempt
-  if @seen - span.end < @hold { return none }
+  finished = if @attempt is some(span) and @seen - span.end >= @hold {
+    @attempt.take()
+  } else {
+    none
+  }
 
-  // It has no whole pause inside it, so no smaller part of it stands alone.
-  prove every end in span.start..span.end { not is_still(@moved, end, end + @hold) }
-  @attempt.take()
+  @under_way = proof_only(@under_way + [@attempt is not none])
+  finished
 }
 
 // Whether nothing moved from `start` up to `end`. Nothing moved before the first frame.
@@ -126,12 +138,27 @@ pub spec fn ends_with_hold(moved: [Bool], hold: Size) -> Bool {
   pause_start > 0 and moved[pause_start - 1] and is_still(moved, pause_start, moved.size)
 }
 
-// Whether a frame is part of a movement that's over, and had fewer frames than `shortest`.
+// Whether no movement was under way when this frame came.
+pub spec fn is_idle(under_way: [Bool], number: Int) -> Bool {
+  not (under_way.get(number - 1) else false)
+}
+
+// Whether no earlier hold has left it a longer pause or a nearer horizon than this one would.
+pub spec fn Detector.is_steady(self) -> Bool {
+  @horizon == max(@seen - @hold, 0) and if @attempt is some(span) { @seen < span.end + @hold }
+}
+
+// Whether a frame that moved is part of a movement that's over, and had fewer frames than
+// `shortest`.
 pub spec fn Detector.is_in_twitch(self, number: Int, shortest: Size) -> Bool {
   opaque
 
   any start in 0..number + 1 {
-    any end in number + 1..start + shortest { stands_alone(@moved, start, end, @hold) }
+    any stop in number + 1..@seen + 1 {
+      is_idle(@under_way, start)
+        and is_idle(@under_way, stop)
+        and is_still(@moved, start + shortest - 1, stop)
+    }
   }
 }
 
@@ -140,11 +167,4 @@ pub spec fn Detector.has_only_twitches(self, start: Int, end: Int, shortest: Siz
   every number in max(start, 0)..min(end, @moved.size) {
     if @moved[number] { @is_in_twitch(number, shortest) }
   }
-}
-
-// Whether the frames from `start` up to `end` have a whole pause on each side.
-spec fn stands_alone(moved: [Bool], start: Int, end: Int, hold: Size) -> Bool {
-  end + hold <= moved.size
-    and is_still(moved, start - hold, start)
-    and is_still(moved, end, end + hold)
 }

@@ -186,6 +186,7 @@ pub fn Mirror.new(settings: Settings) -> Mirror fails BadSettings {
   claim succeeds == settings.are_usable()
   claim if succeeds { result.plan.follows(settings) }
   claim if succeeds { result.pool.recorded == 0 and result.favorites.is_empty() }
+  claim if succeeds { result.detector.is_steady() }
 
   plan = settings.plan()
   Mirror {
@@ -199,6 +200,14 @@ pub fn Mirror.new(settings: Settings) -> Mirror fails BadSettings {
 // fails, its failure is passed on and nothing is recorded.
 pub fn Mirror.record<E>(edit self, capture: fn(edit [u8]) fails E) -> Event fails E {
   spec clip_size = old @plan.lead_in + old @plan.longest_attempt
+  spec was_signing = old @detector.attempt is not none
+
+  // The last frame that moved, or between attempts the one from a hold ago, if that's in view.
+  spec since = if old @detector.attempt is some(movement) {
+    movement.end - 1
+  } else {
+    max(old @pool.recorded - old @plan.hold, old @detector.horizon)
+  }
 
   // No frame is copied. Pixels are only read by `newest_movement`, which has nowhere to keep them.
   claim never uses Slot.lend except [capture, newest_movement]
@@ -216,28 +225,24 @@ pub fn Mirror.record<E>(edit self, capture: fn(edit [u8]) fails E) -> Event fail
   // that one.
   claim if succeeds {
     newest = old @pool.recorded
-    since = if old @detector.attempt is some(movement) {
-      movement.end - 1
-    } else {
-      max(newest - @plan.hold, 0)
-    }
-
     @movement == max(@changes_between(newest - 1, newest), @strays_between(since, newest))
   }
 
   claim if succeeds {
     @detector.moved == old @detector.moved + [@movement >= @plan.min_movement]
+      and @detector.under_way == old @detector.under_way + [result is :signing]
+      and @detector.horizon == max(old @detector.horizon, @pool.recorded - @plan.hold)
   }
 
-  // A movement ends exactly when the pause after it reaches the hold.
+  // A movement ends exactly when the pause after it reaches the hold, or is beyond it.
   claim if succeeds {
     (result is :finished(_) | :too_long(_) | :too_short)
-      == ends_with_hold(@detector.moved, @plan.hold)
+      == (was_signing and is_still(@detector.moved, @pool.recorded - @plan.hold, @pool.recorded))
   }
 
   // It's an attempt unless it's too short.
   claim if succeeds and result is :finished(_) | :too_long(_) | :too_short {
-    (result is :too_short) == @is_in_twitch(old @pool.recorded - @plan.hold)
+    (result is :too_short) == @is_in_twitch(since)
   }
 
   // Whatever the answer, a twitch never costs the learner an attempt that was kept.
@@ -250,17 +255,23 @@ pub fn Mirror.record<E>(edit self, capture: fn(edit [u8]) fails E) -> Event fail
     @stays_put(attempt.span.end - 1)
   }
 
-  claim if succeeds and result is :too_short { @stays_put(old @pool.recorded - @plan.hold) }
+  claim if succeeds and result is :too_short { @stays_put(since) }
 
   // Nor is a slow hand missed: if it's waiting, the picture is as it was a hold ago.
-  claim if succeeds and result is :waiting {
-    @looks_like(max(old @pool.recorded - @plan.hold, 0), old @pool.recorded)
+  claim if succeeds and result is :waiting { @looks_like(since, old @pool.recorded) }
+
+  // The learner is signing from a movement until it ends, and is then waiting until the next.
+  claim if succeeds {
+    (result is :waiting) == (not was_signing and @movement < @plan.min_movement)
   }
 
-  // The learner is signing while a pause is shorter than the hold, and waiting once it's longer.
-  claim if succeeds {
+  // So while the hold stays as it is, the answer only depends on which of the last frames moved.
+  claim if succeeds and (old @detector).is_steady() {
     pause_start = @pool.recorded - @plan.hold
-    (result is :signing) == (not is_still(@detector.moved, pause_start, @pool.recorded))
+    @detector.is_steady()
+      and (result is :finished(_) | :too_long(_) | :too_short)
+        == ends_with_hold(@detector.moved, @plan.hold)
+      and (result is :signing) == (not is_still(@detector.moved, pause_start, @pool.recorded))
       and (result is :waiting) == is_still(@detector.moved, pause_start - 1, @pool.recorded)
   }
 
@@ -312,12 +323,29 @@ pub fn Mirror.record<E>(edit self, capture: fn(edit [u8]) fails E) -> Event fail
 // Changes the hold from the next frame on, even for a pause that has begun. A longer one takes its
 // room from the favorites', and is refused as `pool_too_small` if they've used that.
 pub fn Mirror.set_hold(edit self, hold: Duration) fails BadSettings {
-  claim never allocates
+  spec frames = setup.whole_frames(hold, old @plan.frames_per_second)
+  spec live_frames = 3 * (old @plan.lead_in + old @plan.longest_attempt) + frames + 1
+  spec pool_needed = live_frames + frames_in(old @favorites)
+
+  claim if hold <= 0s {
+    fails :out_of_range(name) and name == "hold"
+  } else if pool_needed > old @plan.pool_frames {
+    fails :pool_too_small(needed) and needed == pool_needed
+  } else {
+    succeeds and @plan.hold == frames
+  }
+
+  claim @plan == setup.Plan { ..old @plan, hold: @plan.hold }
+  claim if fails or frames == old @plan.hold { identical(self, old self) }
 
   // It isn't time or movement, and ends nothing.
   claim @latest == old @latest and @movement == old @movement
   claim @detector.attempt == old @detector.attempt and @detector.moved == old @detector.moved
+  claim @detector.under_way == old @detector.under_way
   claim identical(@pool, old @pool) and identical(@playing, old @playing)
+
+  // It brings no older picture into view, and only gives up those that have left the pool.
+  claim old @detector.horizon <= @detector.horizon <= max(old @detector.horizon, @pool.oldest)
 
   plan = @plan.with_hold(hold, @saved_frames)
   if plan.hold == @plan.hold { return }
@@ -603,6 +631,9 @@ pub fn Mirror.import_sign<E>(
 
   @check_room(size)
   span = @pool.make_spare(size)
+
+  // Live recording's room is left in the ring, so only older frames have gone.
+  prove @pool.oldest <= max(old @pool.oldest, @pool.recorded - @plan.clip_size() - @plan.hold)
   read_frames(edit @pool, span, edit reader, read)
   if not reader.ends_with_checksum(read) { fail :damaged }
 

@@ -145,6 +145,7 @@ pub proof fn handles_show_the_attempt(practice: Mirror, attempt: Attempt, index:
 pub type Action =
   | record(List<u8>)
   | set_speed(Speed)
+  | set_hold(Duration)
   | save(Attempt)
   | forget(Attempt)
   | set_name(Attempt, Text)
@@ -262,6 +263,7 @@ fn act(edit practice: Mirror, actions: [Action]) {
     match action {
       :record(picture) => _ = record_any(edit practice, picture) catch _ { continue }
       :set_speed(speed) => practice.set_speed(speed)
+      :set_hold(hold) => practice.set_hold(hold) catch _ {}
       :save(attempt) => practice.save(attempt) catch _ {}
       :forget(attempt) => practice.forget(attempt) catch _ {}
       :set_name(favorite, name) => practice.set_name(favorite, name) catch _ {}

@@ -149,7 +149,7 @@ internal spec fn Settings.are_usable(self) -> Bool {
     and pixels * @pool_frames <= 1 << 56
 }
 
-spec fn whole_frames(time: Duration, frames_per_second: Int) -> Int {
+internal spec fn whole_frames(time: Duration, frames_per_second: Int) -> Int {
   (time.micros() * frames_per_second).ceil_div(1_000_000)
 }
 
