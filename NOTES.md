@@ -33,8 +33,5 @@ None.
 - If the camera fails, that frame isn't recorded, and doesn't count as time, however many fail. So signing before and after an outage can be one attempt, which replays with no gap.
 - A camera has to fill its whole buffer, and the pool has to fit in memory. Neither is checked.
 - Moving the simulated hand in 0 frames does nothing.
-- The hold can be changed between any two frames, and the other settings are fixed. A new hold is rounded up to whole frames, and one of 0 or less is out of range. One that comes to the same number of frames does nothing.
-- A change of hold ends nothing. The next still frame ends a movement if it brings the pause to the new hold or beyond, and a moving frame carries it on.
-- A longer hold takes its room from the favorites'. If they've used it, the hold is refused as `pool_too_small`, with the size that it and they would need.
-- A shorter hold gives its room back at once, except what a pause that has outlasted it still needs. That comes back with the next frame.
-- Between attempts, a longer hold doesn't look further back than the old one was about to. It keeps to that frame until it's a whole hold ago.
+- A new hold that comes to the same number of frames does nothing.
+- Of several holds between two frames, only the last counts. But what an import took from the pool under a shorter one can't be looked back to.

@@ -42,6 +42,7 @@ demo/main.stet is a longer session, which draws the live picture, the replay and
 | Call | What it does |
 |-|-|
 | `record(capture)` | Lends `capture` a buffer to fill, and says whether that frame finished an attempt. |
+| `set_hold(hold)` | Changes the hold from the next frame. The other settings are fixed. |
 | `replay(attempt, speed, beside)` | Starts a replay at 1 to 100 percent of full speed. `set_speed` and `stop_replay` control it. |
 | `next_view()` | Returns the frames to draw, or none once the replay is over. Call it once for each camera frame, or not at all to pause. |
 | `save(attempt)`, `forget(favorite)` | Add to `favorites`, or remove from it. `room_to_save()` says how many more frames fit. |
@@ -68,6 +69,32 @@ The last three have only been tried with simulated pictures, so watch `practice.
 - Pixels can't always tell a sway from a slow hand. A hand that goes no further than `sway` in a whole `hold` counts as paused, and so does one that changes fewer than `min_movement` pixels beyond that. Lower `min_movement` for smaller frames.
 - `sway` is measured from the earlier frame, and not from the middle of the sway. So it has to cover all of the drift in one `hold`, and swaying a pixel each way can take a `sway` of 2 if the figure's edges are sharp.
 - It doesn't apply from one frame to the next, so a quick sway of a sharp edge is still movement. So is a change of light.
+
+### Changing the hold
+The hold can go on a slider. Change it between any two camera frames, as often as you like.
+
+```stet
+import signing/mirror { Mirror }
+
+// Returns false if the slider should go back to where it was.
+fn slider_moved(edit practice: Mirror, hold: Duration) -> Bool {
+  practice.set_hold(hold) catch refusal {
+    Console.print("{refusal}")
+    return false
+  }
+
+  true
+}
+```
+
+It's rounded up to whole frames, and applies from the next one, even to a pause that has begun. A still frame ends a movement if it brings the pause to the new hold or beyond, and a moving frame carries the movement on. The change itself ends nothing, and a movement that has ended stays ended. The live picture, the latest attempt, the replay, the favorites and the frame numbers all carry on.
+
+| Refusal | |
+|-|-|
+| `out_of_range("hold")` | The hold is 0 or less. |
+| `pool_too_small(needed)` | Live recording with that hold, and the favorites, would need a pool of this many frames. Forget a favorite, or choose a shorter hold. |
+
+These are cases of `BadSettings`, as when the mirror is made. A refused change changes nothing.
 
 ### Keeping a sign
 Your app stores the bytes, so the package needs no access to files.
@@ -124,6 +151,9 @@ A failure of your `read` or `write` is passed on. Otherwise an import gives the 
 - The checksum catches accidents, but not tampering, since anyone can change a sign and work out a new one. The pictures aren't encrypted or compressed.
 - The mirror can't record during an import or an export, so if your storage is slow, go by way of memory.
 - An import that gets as far as the pixels may push old frames out of the pool, even if it's then refused. No attempt could have needed them. What it had read isn't wiped, but no handle finds it, and the camera writes over it.
+- Each frame of the hold takes one from the favorites' room, so it can't grow past what they leave. With the defaults and no favorites, the longest is 1034 frames, or about 34s. To be sure of a slider's whole range, keep `room_to_save()` at the frames that it could still add.
+- A shorter hold gives its room back at once. But if a pause has already reached it, that pause and one more frame keep their room until the next frame is recorded.
+- Between attempts, a longer hold doesn't look further back than the old one was about to, so that an old picture isn't taken for a sign. So a very slow hand is only measured over the whole new hold once the difference has gone by.
 - A movement that's shorter than `shortest_attempt` is dropped even if it was a very quick sign. Two twitches with less than a `hold` between them are one movement, which may be long enough to be an attempt.
 - An attempt that outlasts `longest_attempt` isn't split. It's reported as `too_long`, and may lose its beginning.
 - Favorites can't have live recording's room. They're kept in memory, and go when the mirror does unless you export them.
@@ -134,14 +164,15 @@ A failure of your `read` or `write` is passed on. Otherwise an import gives the 
 - Moving the simulated camera's hand in 0 frames does nothing.
 
 ## What's proved
-- A movement ends exactly when a pause reaches the hold, and never sooner. `record` answers `signing` from a movement until then, and otherwise `waiting`. Only an attempt's end changes `latest`. Times are rounded up to whole frames, and both counts of changed pixels are exact.
+- A movement ends exactly when a still frame brings a pause to the hold that was last chosen, or beyond, and never sooner. `record` answers `signing` from a movement until then, and otherwise `waiting`. Only an attempt's end changes `latest`. Times are rounded up to whole frames, and both counts of changed pixels are exact.
+- A change of hold is refused exactly when it's 0 or less, or the pool has no room for it beside the favorites, and then changes nothing. Nor does giving the same hold. Any other change leaves every frame, the live picture, the latest attempt, the replay and its place, the favorites, their names, the other settings and the pause so far as they were. Between attempts, a frame is never compared with one from before the last movement's end, and no change has it look further back than the hold of the frame before would have.
 - A movement is `too_short` exactly when it has fewer frames than `shortest_attempt`. The latest attempt, the replay and the favorites then stay as they were. Any other movement is an attempt.
 - A picture that has only shifted within `sway`, in any direction and with grain up to `noise`, has no changed pixels against the start of the pause, so long as nothing new has come into view. With a `sway` of 0, each pixel is only compared with itself.
-- A slow hand isn't taken for a pause, unless it stays within the sway. Every frame of the pause that ends an attempt looks like the attempt's last frame, and `record` only answers `waiting` if the picture looks as it did one `hold` ago. Two frames look alike if fewer than `min_movement` pixels are more than `noise` outside the range of shades that were within `sway` of them.
+- A slow hand isn't taken for a pause, unless it stays within the sway. Every frame of the pause that ends an attempt looks like the attempt's last frame, and `record` only answers `waiting` if the picture looks as it did one `hold` ago, or as far back as a hold that was just lengthened has reached. Two frames look alike if fewer than `min_movement` pixels are more than `noise` outside the range of shades that were within `sway` of them.
 - An attempt that's no longer than `longest_attempt` has all of its movement and its lead-in, however full the pool is. A longer one is `too_long`, and has its last `lead_in` + `longest_attempt` frames. Either stops short at the attempt before, or at the first frame.
 - A frame is recorded unless the camera fails, and a failed one doesn't count toward a pause.
 - A handle finds the picture that the camera wrote or that was imported for it, or nothing. `live()` always finds the newest picture, and `attempt.frame(i)` always finds that picture of a kept attempt. Only `forget` loses a favorite, and a replay keeps its frames until it's stopped or replaced.
-- Each side of a replay begins with its first frame, never skips one or goes back, and doesn't end before its last, whatever is recorded, saved, named, imported or forgotten meanwhile.
+- Each side of a replay begins with its first frame, never skips one or goes back, and doesn't end before its last, whatever is recorded, saved, named, imported or forgotten meanwhile, and however the hold is changed.
 - A replay ends, however its speed is changed. At a steady speed its frames are evenly paced, and it takes 100 / `speed` times as many views as at full speed, rounded up.
 - Side by side, one view has both first movements. The sides stay in step, except while one waits on its first frame or rests on its last.
 - Saving a kept attempt is refused exactly when it would leave live recording less than its room, and `room_to_save()` and `no_room` give exact counts. A refused `save`, `replay` or `forget` changes nothing.
@@ -160,7 +191,7 @@ A failure of your `read` or `write` is passed on. Otherwise an import gives the 
 - The counts of frames, recorded, imported and replayed, are checked for overflow at run time.
 
 ## What's only tested
-Which signs an import refuses, which reason a refusal gives where that isn't said above, that a reader's or writer's failure is passed on, the order of the favorites after one is forgotten, that a gently swaying figure is paused from one frame to the next, and the simulated camera. tests/model.tests compares the mirror with a model that never forgets a frame, test/hour.stet checks each replayed frame through an hour of practice, and test/longest_sign.stet takes the longest sign through a file.
+Which signs an import refuses, which reason a refusal gives where that isn't said above, that a reader's or writer's failure is passed on, the order of the favorites after one is forgotten, that a gently swaying figure is paused from one frame to the next, that a new hold never makes a sign of a picture that stays as it is, that a hold which is changed back before the next frame has no effect, and the simulated camera. tests/model.tests compares the mirror with a model that never forgets a frame, test/hour.stet checks each replayed frame through an hour of practice, test/longest_sign.stet takes the longest sign through a file, and test/longest_hold.stet takes it through the longest hold.
 
 ## Speed
 At 160 × 120, recording and replaying a frame takes about 5 µs, including the camera's write, and the default pool takes 35 MB. A frame that ends an attempt takes about 10 µs. At 320 × 240 those are 22 µs and 27 µs. bench/main.stet measures them.
