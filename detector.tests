@@ -1,9 +1,9 @@
-// Each x is a frame that moved, and a digit is a new hold. Returns the start and the end of each
-// attempt that finished.
+// Each x is a frame that moved, and a digit from 1 to 9 is a new hold. Returns the start and the
+// end of each attempt that finished.
 fn attempts(frames: Str, hold: Size) -> List<(Int, Int)> {
   var detector = Detector.new(hold), found = List<(Int, Int)>()
   for frame in frames.bytes {
-    if frame.to_digit(10) is some(new_hold) {
+    if frame.to_digit(10) is some(new_hold) and new_hold >= 1 {
       detector.set_hold(new_hold, oldest: 0)
     } else if detector.observe(frame == 'x') is some(span) {
       found.push((span.start, span.end))
