@@ -153,7 +153,7 @@ A failure of your `read` or `write` is passed on. Otherwise an import gives the 
 - An import that gets as far as the pixels may push old frames out of the pool, even if it's then refused. No attempt could have needed them. What it had read isn't wiped, but no handle finds it, and the camera writes over it.
 - Each frame of the hold takes one from the favorites' room, so it can't grow past what they leave. With the defaults and no favorites, the longest is 1034 frames, or about 34s. To be sure of a slider's whole range, keep `room_to_save()` at the frames that it could still add.
 - A shorter hold gives its room back at once. But if a pause has already reached it, that pause and one more frame keep their room until the next frame is recorded.
-- Between attempts, a longer hold doesn't look further back than the old one was about to, so that an old picture isn't taken for a sign. So a very slow hand is only measured over the whole new hold once the difference has gone by.
+- Between attempts, a longer hold doesn't look further back than the old one was about to, so that an old picture isn't taken for a sign. After going from 1s to 3s, it's 2s before a very slow hand is measured over all three.
 - A movement that's shorter than `shortest_attempt` is dropped even if it was a very quick sign. Two twitches with less than a `hold` between them are one movement, which may be long enough to be an attempt.
 - An attempt that outlasts `longest_attempt` isn't split. It's reported as `too_long`, and may lose its beginning.
 - Favorites can't have live recording's room. They're kept in memory, and go when the mirror does unless you export them.
@@ -191,7 +191,7 @@ A failure of your `read` or `write` is passed on. Otherwise an import gives the 
 - The counts of frames, recorded, imported and replayed, are checked for overflow at run time.
 
 ## What's only tested
-Which signs an import refuses, which reason a refusal gives where that isn't said above, that a reader's or writer's failure is passed on, the order of the favorites after one is forgotten, that a gently swaying figure is paused from one frame to the next, that a new hold never makes a sign of a picture that stays as it is, that a hold which is changed back before the next frame has no effect, and the simulated camera. tests/model.tests compares the mirror with a model that never forgets a frame, test/hour.stet checks each replayed frame through an hour of practice, test/longest_sign.stet takes the longest sign through a file, and test/longest_hold.stet takes it through the longest hold.
+Which signs an import refuses, which reason a refusal gives where that isn't said above, that a reader's or writer's failure is passed on, the order of the favorites after one is forgotten, that a gently swaying figure is paused from one frame to the next, that a new hold never makes a sign of a picture that stays as it is, that a hold which is changed back before the next frame or import has no effect, and the simulated camera. tests/model.tests compares the mirror with a model that never forgets a frame, test/hour.stet checks each replayed frame through an hour of practice, test/longest_sign.stet takes the longest sign through a file, and test/longest_hold.stet takes it through the longest hold.
 
 ## Speed
 At 160 × 120, recording and replaying a frame takes about 5 µs, including the camera's write, and the default pool takes 35 MB. A frame that ends an attempt takes about 10 µs. At 320 × 240 those are 22 µs and 27 µs. bench/main.stet measures them.
