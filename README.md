@@ -164,34 +164,56 @@ A failure of your `read` or `write` is passed on. Otherwise an import gives the 
 - Moving the simulated camera's hand in 0 frames does nothing.
 
 ## What's proved
-- A movement ends exactly when a still frame brings a pause to the hold that was last chosen, or beyond, and never sooner. `record` answers `signing` from a movement until then, and otherwise `waiting`. Only an attempt's end changes `latest`. Times are rounded up to whole frames, and both counts of changed pixels are exact.
-- A change of hold is refused exactly when it's 0 or less, or the pool has no room for it beside the favorites, and then changes nothing. Nor does giving the same hold. Any other change leaves every frame, the live picture, the latest attempt, the replay and its place, the favorites, their names, the other settings and the pause so far as they were. Between attempts, a frame is never compared with one from before the last movement's end, and no change has it look further back than the hold of the frame before would have.
+### Finding attempts
+- The counts of changed pixels, which decide whether a frame moves, are exact. Times are rounded up to whole frames.
+- A movement ends exactly when a still frame brings a pause to the hold that was last chosen, or beyond. `record` answers `signing` from the first moving frame until then, and `waiting` between movements. Only an attempt's end changes `latest`.
 - A movement is `too_short` exactly when it has fewer frames than `shortest_attempt`. The latest attempt, the replay and the favorites then stay as they were. Any other movement is an attempt.
-- A picture that has only shifted within `sway`, in any direction and with grain up to `noise`, has no changed pixels against the start of the pause, so long as nothing new has come into view. With a `sway` of 0, each pixel is only compared with itself.
-- A slow hand isn't taken for a pause, unless it stays within the sway. Every frame of the pause that ends an attempt looks like the attempt's last frame, and `record` only answers `waiting` if the picture looks as it did one `hold` ago, or as far back as a hold that was just lengthened has reached. Two frames look alike if fewer than `min_movement` pixels are more than `noise` outside the range of shades that were within `sway` of them.
-- An attempt that's no longer than `longest_attempt` has all of its movement and its lead-in, however full the pool is. A longer one is `too_long`, and has its last `lead_in` + `longest_attempt` frames. Either stops short at the attempt before, or at the first frame.
+- Drifting within `sway` doesn't add up to a movement during a pause, in any direction and with grain up to `noise`, so long as nothing new comes into view. From one frame to the next, it can still count as one. A `sway` of 0 makes no allowance for drift.
+- A slow hand is noticed once it has changed `min_movement` pixels by more than `noise` and `sway` allow. That's measured from the last frame that moved, or between attempts from one `hold` ago, which is less far back just after the hold is lengthened. A hand that changes fewer can count as paused, even if it has gone further than `sway`.
+- An attempt that's no longer than `longest_attempt` has all of its movement and its lead-in, however full the pool is. A longer one is `too_long`, and has its last `lead_in` + `longest_attempt` frames. Neither reaches back into the attempt before, or past the camera's first frame.
 - A frame is recorded unless the camera fails, and a failed one doesn't count toward a pause.
+
+### A change of hold
+- It's refused exactly when the hold is 0 or less, or the pool has no room for it beside the favorites. A refused change does nothing, and nor does giving the same hold.
+- It leaves every frame, the live picture, the latest attempt, the replay and its place, the favorites, their names, the other settings and the pause so far as they were.
+- It never brings back an old picture to compare with. Between attempts, a longer hold looks no further back than the old one was about to, and never to before the last movement's end.
+
+### Replays and favorites
 - A handle finds the picture that the camera wrote or that was imported for it, or nothing. `live()` always finds the newest picture, and `attempt.frame(i)` always finds that picture of a kept attempt. Only `forget` loses a favorite, and a replay keeps its frames until it's stopped or replaced.
 - Each side of a replay begins with its first frame, never skips one or goes back, and doesn't end before its last, whatever is recorded, saved, named, imported or forgotten meanwhile, and however the hold is changed.
 - A replay ends, however its speed is changed. At a steady speed its frames are evenly paced, and it takes 100 / `speed` times as many views as at full speed, rounded up.
 - Side by side, one view has both first movements. The sides stay in step, except while one waits on its first frame or rests on its last.
-- Saving a kept attempt is refused exactly when it would leave live recording less than its room, and `room_to_save()` and `no_room` give exact counts. A refused `save`, `replay` or `forget` changes nothing.
+- Saving a kept attempt is refused exactly when it would leave live recording less than its room, and `no_room` then says exactly by how much. `room_to_save()` is exact too. A refused `save`, `replay` or `forget` changes nothing.
 - Only favorites have names, and no two have the same one. A name finds its favorite until that's renamed or forgotten. Naming is refused exactly for a non-favorite, a bad name or a taken one, in that order, and then changes nothing.
-- An export is refused exactly when the attempt isn't kept. One that succeeds has written the form above, with that attempt's pictures, lead-in and name.
-- An import that succeeds has read exactly the stored form of the favorite that it adds, apart from a name that you give instead. So a sign can only come back as it was exported. That a good sign is accepted is only tested.
-- An import that's refused or fails leaves no favorite, name or frame that can be found. Whatever its outcome, the live picture, the latest attempt, the replay, the other favorites, the camera's frame numbers and the pause so far are as they were, and live recording has its room. The only frames that leave the pool aren't kept, and are older than a `lead_in`, a `longest_attempt` and a `hold` together.
+
+### Export and import
+- An export is refused exactly when the attempt isn't kept. One that succeeds has produced the stored form above, with that attempt's pictures, lead-in and name.
+- An import that succeeds has read exactly the stored form of the favorite that it adds, apart from a name that you give instead. So if the bytes are unchanged, a sign can only come back as it was exported. That a good sign is accepted is only tested.
+- An import that's refused or fails leaves no favorite, name or frame that can be found.
+- Whatever an import's outcome, the live picture, the latest attempt, the replay, the other favorites, the camera's frame numbers and the pause so far are as they were, and live recording has its room. The only frames that leave the pool aren't kept, and are older than a `lead_in`, a `longest_attempt` and a `hold` together.
+
+### Settings and memory
 - Settings are refused exactly when one is out of range, or the pool is too small for live recording or too large to address.
 - No call that changes the mirror copies a frame that's in the pool. Only `record` and `import_sign` so much as touch a pixel. `record` lends one buffer to the camera, and otherwise reads pixels only to count the changes. `import_sign` only sees the buffers that it lends to your reader, and doesn't allocate while it reads the frames.
 - `record`, `replay`, `next_view`, `pixels`, `forget` and `export_sign` don't allocate, apart from what your camera or writer does.
 
 ### Where the proofs stop
+- All of this takes it that each handle is used with the mirror that it came from.
 - The claims on `record` are proved for the cameras in this package, one of which writes any picture and can fail partway (proved.stet). So are those on export and import, for a writer that can fail at any piece and a reader that gives any bytes, and can run out or fail. What your own code copies is up to you.
-- The claims on the stored form are about the pieces that pass through `Writer.put` and `Reader.fill`, in stored.stet. They take it that nothing else calls your writer or reader.
+- The claims on the stored form stop one step short of your writer and reader, at `Writer.put` and `Reader.fill` in stored.stet. It's only tested that your writer gets each piece whole, once and with nothing else, and that an import takes just what your reader gave and stops when that runs out.
 - The claims against copying take it that `fill` and `lend`, in slot.stet, are the only ways to the pixels. While a buffer is lent to your camera, reader or writer, they rule out a copy into new memory, but not one into memory that was set aside earlier. They leave out `live`, `is_kept`, `replaying`, `room_to_save`, `name_of` and `favorite_named`, which can't store or return pixels.
 - The counts of frames, recorded, imported and replayed, are checked for overflow at run time.
 
 ## What's only tested
-Which signs an import refuses, which reason a refusal gives where that isn't said above, that a reader's or writer's failure is passed on, the order of the favorites after one is forgotten, that a gently swaying figure is paused from one frame to the next, that a new hold never makes a sign of a picture that stays as it is, that a hold which is changed back before the next frame or import has no effect, and the simulated camera. tests/model.tests compares the mirror with a model that never forgets a frame, test/hour.stet checks each replayed frame through an hour of practice, test/longest_sign.stet takes the longest sign through a file, and test/longest_hold.stet takes it through the longest hold.
+- Which signs an import refuses, and which reason a refusal gives where that isn't said above
+- That a reader's or writer's failure is passed on
+- The order of the favorites after one is forgotten
+- That a gently swaying figure is paused from one frame to the next
+- That a new hold never makes a sign of a picture that stays as it is
+- That a hold which is changed back before the next frame or import has no effect
+- The simulated camera
+
+tests/model.tests compares the mirror with a model that never forgets a frame, test/hour.stet checks each replayed frame through an hour of practice, test/longest_sign.stet takes the longest sign through a file, and test/longest_hold.stet takes it through the longest hold.
 
 ## Speed
 At 160 × 120, recording and replaying a frame takes about 5 µs, including the camera's write, and the default pool takes 35 MB. A frame that ends an attempt takes about 10 µs. At 320 × 240 those are 22 µs and 27 µs. bench/main.stet measures them.
