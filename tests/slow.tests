@@ -1,0 +1,61 @@
+// A slow hand changes few pixels, but with the usual settings its sign still has to be whole.
+
+import mirror { Mirror, Settings }
+import ../camera { Camera, Point, at_rest }
+
+// The hold is 24 frames, and the lead-in is 15.
+const usual = Settings { width: 160, height: 120 }
+
+const throat = Point { x: 55, y: 58 }
+const chin = Point { x: 55, y: 48 }
+
+// Films the whole script. For each attempt, returns its first frame, its first movement and its
+// last frame.
+fn attempts(take camera: Camera, settings: Settings = usual) -> List<(Int, Int, Int)> {
+  var practice = Mirror.new(settings), found = List<(Int, Int, Int)>()
+  while camera.frames_left() > 0 {
+    event = practice.record((edit pixels) => camera.capture(edit pixels))
+    if event is :finished(attempt) | :too_long(attempt) {
+      first = attempt.frame(0)?.number else panic("an attempt has a frame")
+      found.push((first, first + attempt.lead_in, first + attempt.size() - 1))
+    }
+  }
+
+  found
+}
+
+// The hand goes quickly to the throat, in frames 20 to 31.
+fn raised_hand() -> Camera {
+  var camera = Camera.new(160, 120)
+  camera.pause(20)
+  camera.move_hand(throat, 12)
+  camera
+}
+
+test "a pause of 14 frames doesn't split a slow sign, unless min_movement is raised" {
+  var camera = raised_hand()
+  camera.move_hand(chin, 90)
+  camera.pause(14)
+  camera.move_hand(at_rest, 12)
+  camera.pause(24)
+  expect attempts(camera) == [(5, 20, 147)]
+  expect attempts(camera, Settings { ..usual, min_movement: 24 }) == [(5, 20, 111), (121, 136, 147)]
+}
+
+test "a hand that eases there and back is one attempt" {
+  (slow_frames, pause, last) = each((60, 12, 163), (90, 0, 211))
+  var camera = raised_hand()
+  camera.move_hand(chin, slow_frames)
+  camera.pause(pause)
+  camera.move_hand(throat, slow_frames)
+  camera.pause(60)
+  expect attempts(camera) == [(5, 20, last)]
+}
+
+test "a hand that goes 9 pixels in 4s is noticed" {
+  var camera = Camera.new(160, 120)
+  camera.pause(30)
+  camera.move_hand(Point { x: 40, y: 84 }, 120)
+  camera.pause(60)
+  expect attempts(camera) == [(36, 51, 149)]
+}
