@@ -1,5 +1,6 @@
 // A slow hand changes few pixels, but with the usual settings its sign still has to be whole.
 
+import math { tau }
 import mirror { Mirror, Settings }
 import ../camera { Camera, Point, at_rest }
 
@@ -58,4 +59,52 @@ test "a hand that goes 9 pixels in 4s is noticed" {
   camera.move_hand(Point { x: 40, y: 84 }, 120)
   camera.pause(60)
   expect attempts(camera) == [(36, 51, 149)]
+}
+
+// A direction, as on a clock's face.
+type Hour = Int where 1 <= it <= 12
+
+// Up to 3s for a movement, and up to three quarters of the hold for a pause. The rest of the hold
+// is left for the frames at a slow end or start, which change too few pixels to count.
+type Easing = Int where 12 <= it <= 90
+type Pause = Int where 0 <= it <= 18
+
+// The place that's about 12 pixels from the throat.
+fn toward(hour: Hour) -> Point {
+  angle = tau * F64(hour) / 12.0
+  Point {
+    x: (F64(throat.x) + 7.5 * angle.sin()).round().to_int_clamped(0, 100),
+    y: (F64(throat.y) - 10.0 * angle.cos()).round().to_int_clamped(0, 100),
+  }
+}
+
+test "a slow sign with a pause in it is one whole attempt, whichever way it goes" (
+  hour: Hour,
+  out: Easing,
+  pause: Pause,
+  back: Easing,
+  is_lowered: Bool,
+) {
+  var camera = raised_hand()
+  camera.move_hand(toward(hour), out)
+  camera.pause(pause)
+  camera.move_hand(if is_lowered { at_rest } else { throat }, back)
+  stopped = camera.frames_left() - 1
+  camera.pause(24)
+  expect attempts(camera) is [(5, 20, last)] and stopped - 2 <= last <= stopped
+}
+
+test "a slow hand is noticed from a standstill, and replayed from where it set off" (
+  hour: Hour,
+  frames: Easing,
+) {
+  var camera = raised_hand()
+  camera.pause(60)
+  set_off = camera.frames_left()
+  camera.move_hand(toward(hour), frames)
+  stopped = camera.frames_left() - 1
+  camera.pause(24)
+  expect attempts(camera) is [(5, 20, 31), (first, _, last)]
+    and first <= set_off
+    and stopped - 2 <= last <= stopped
 }
