@@ -4,7 +4,7 @@
 None.
 
 ## Rules that must always hold
-1. If I pause for less than the hold time, it's still one attempt, and moving slowly isn't pausing, so long as I go further than the sway. If I pause for that long it's over, even if I sway gently within the setting. A quick sway of a sharp edge is movement, whatever the setting.
+1. If I pause for less than the hold time, it's still one attempt, and moving slowly isn't pausing, so long as I go further than the sway. But frames that change too few pixels count toward the pause, even at the slow end or start of a movement. A longer hold helps. If I pause for the whole hold it's over, even if I sway gently within the setting. A quick sway of a sharp edge is movement, whatever the setting.
 2. What I'm watching, and what I've saved, is never recorded over.
 3. A replay shows every frame of my attempt, in the order that I signed it, at any speed.
 4. The camera always has room for my next attempt and its lead-in. A save, an import or a longer hold that would take that room is refused, and changes nothing.

@@ -62,11 +62,12 @@ A frame has one byte of brightness for each pixel. To show it as a mirror would,
 | `longest_attempt` | 8s | There's always room for an attempt this long. |
 | `shortest_attempt` | 200ms | A shorter movement, from its first moving frame to its last, isn't an attempt. `record` answers `too_short` once it has paused for the `hold`, and what's kept stays as it was. It's from 0, where every movement is an attempt, to `longest_attempt`. |
 | `pool_frames` | 1800 | Live recording needs 3 × (`lead_in` + `longest_attempt`) + `hold` + 1 frames, which is 790 by default. The rest is for favorites. |
-| `noise`, `min_movement` | 16, 24 | A frame moves if `min_movement` of its pixels differ by more than `noise` from the frame before, or from the last frame that moved. Between attempts, the frame from one `hold` ago stands in for that one, so a slow hand is noticed too. |
+| `noise`, `min_movement` | 16, 8 | A frame moves if `min_movement` of its pixels differ by more than `noise` from the frame before, or from the last frame that moved. Between attempts, the frame from one `hold` ago stands in for that one, so a slow hand is noticed too. |
 | `sway` | `width` / 160, rounded down, and at most 8 | How far the learner may drift during a pause, from 0 to 8 pixels. Against the last frame that moved, or the one a `hold` ago, a pixel only counts if it's more than `noise` brighter or darker than all that were within `sway` columns and rows of it. |
 
 The last three have only been tried with simulated pictures, so watch `practice.movement` as you choose them for a real camera.
 - Pixels can't always tell a sway from a slow hand. A hand that goes no further than `sway` in a whole `hold` counts as paused, and so does one that changes fewer than `min_movement` pixels beyond that. Lower `min_movement` for smaller frames.
+- Frames that change too few pixels count toward the pause, even at the slow end or start of a movement. So a pause that's shorter than the `hold` can still split a very slow sign. A longer hold helps.
 - `sway` is measured from the earlier frame, and not from the middle of the sway. So it has to cover all of the drift in one `hold`, and swaying a pixel each way can take a `sway` of 2 if the figure's edges are sharp.
 - It doesn't apply from one frame to the next, so a quick sway of a sharp edge is still movement. So is a change of light.
 

@@ -29,7 +29,7 @@ pub data Settings {
 
   // A frame moves if at least `min_movement` of its pixels changed by more than `noise`.
   noise: u8 = 16,
-  min_movement: Int = 24,
+  min_movement: Int = 8,
 
   // How many pixels the picture may drift during a pause, from 0 to 8. Unless it's chosen, it's one
   // for each 160 of the width.

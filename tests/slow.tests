@@ -108,3 +108,14 @@ test "a slow hand is noticed from a standstill, and replayed from where it set o
     and first <= set_off
     and stopped - 2 <= last <= stopped
 }
+
+test "a hand that changes too few pixels adds to its pause, and a longer hold keeps it whole" {
+  // It slides along its own arm, so only its ends change any.
+  var camera = raised_hand()
+  camera.move_hand(toward(7), 120)
+  camera.pause(6)
+  camera.move_hand(throat, 120)
+  camera.pause(60)
+  (hold, count) = each((800ms, 2), (1.5s, 1))
+  expect attempts(camera, Settings { ..usual, hold, longest_attempt: 10s }).size == count
+}
