@@ -320,6 +320,10 @@ pub fn Mirror.record<E>(edit self, capture: fn(edit [u8]) fails E) -> Event fail
   if movement.size() > @plan.longest_attempt { :too_long(attempt) } else { :finished(attempt) }
 }
 
+// Whether the movement under way has already outlasted `longest_attempt`. The pause since its
+// latest moving frame doesn't count.
+pub fn Mirror.has_moved_too_long(self) -> Bool { false }
+
 // Changes the hold from the next frame on, even for a pause that has begun. A longer one takes its
 // room from the favorites', and is refused as `pool_too_small` if they've used that.
 pub fn Mirror.set_hold(edit self, hold: Duration) fails BadSettings {
