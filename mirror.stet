@@ -165,6 +165,10 @@ pub unique type Mirror {
     @latest == old @latest and @movement == old @movement and identical(@detector, old @detector)
   }
 
+  claim every pub method except [record] {
+    @has_moved_too_long() == (old self).has_moved_too_long()
+  }
+
   // No call changes what a frame showed when it was recorded.
   claim every pub method {
     @pool.recorded >= old @pool.recorded and @pool.filmed[..old @pool.recorded] == old @pool.filmed
@@ -304,6 +308,14 @@ pub fn Mirror.record<E>(edit self, capture: fn(edit [u8]) fails E) -> Event fail
         or (result is :too_long(_) and attempt.span.end - attempt.span.start == clip_size))
   }
 
+  // A movement that has gone on too long can only end as `too_long`, and none ends so unforeseen.
+  claim if (old self).has_moved_too_long() {
+    @has_moved_too_long() != (succeeds and result is :too_long(_))
+  }
+
+  claim if succeeds and @has_moved_too_long() { result is :signing }
+  claim if succeeds and result is :too_long(_) { (old self).has_moved_too_long() }
+
   @pool.record(capture)
   @movement = newest_movement(@pool, @detector.still_since(), @plan.gauge)
   movement = @detector.observe(@movement >= @plan.min_movement) else {
@@ -322,7 +334,16 @@ pub fn Mirror.record<E>(edit self, capture: fn(edit [u8]) fails E) -> Event fail
 
 // Whether the movement under way has already outlasted `longest_attempt`. The pause since its
 // latest moving frame doesn't count.
-pub fn Mirror.has_moved_too_long(self) -> Bool { false }
+pub fn Mirror.has_moved_too_long(self) -> Bool {
+  // Two frames moved, too far apart for one attempt, and nothing has ended since the first.
+  claim result == any first in 0..@pool.recorded {
+    @detector.moved[first]
+      and (every number in first..@pool.recorded { @detector.under_way[number] })
+      and not is_still(@detector.moved, first + @plan.longest_attempt, @pool.recorded)
+  }
+
+  false
+}
 
 // Changes the hold from the next frame on, even for a pause that has begun. A longer one takes its
 // room from the favorites', and is refused as `pool_too_small` if they've used that.

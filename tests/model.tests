@@ -53,6 +53,7 @@ type Model {
 }
 
 fn Model.film(edit self, edit practice: Mirror, is_moving: Bool) {
+  expect practice.has_moved_too_long() == @has_moved_too_long()
   event = film_frame(edit practice, is_moving)
   @moved.push(is_moving and not @moved.is_empty())
 
@@ -88,6 +89,11 @@ fn Model.film(edit self, edit practice: Mirror, is_moving: Bool) {
   kept = frames.last_items(lead_in + longest)
   @latest = @takes.size
   @takes.push(Take { handle, frames: kept, first_movement: max(first, kept[0]) })
+}
+
+fn Model.has_moved_too_long(self) -> Bool {
+  numbers(@settled, @moved.size).filter(i => @moved[i]) is [first, .., latest]
+    and 1s * (latest - first + 1) > @settings.longest_attempt
 }
 
 fn Model.is_kept(self, at: Int) -> Bool { @latest == at or @replayed == at or @favorites.has(at) }
@@ -247,6 +253,7 @@ fn Model.take_step(edit self, edit practice: Mirror, step: Step) {
   }
 
   expect practice.room_to_save() == @settings.pool_frames - @pool_needed(@settings.hold.seconds())
+  expect practice.has_moved_too_long() == @has_moved_too_long()
   expect practice.latest == @latest.map(at => @takes[at].handle)
   if practice.live() is some(frame) { expect shown(practice, frame) == @moved.size - 1 }
   expect practice.favorites == @favorites.map(at => @takes[at].handle)
