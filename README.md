@@ -42,6 +42,7 @@ demo/main.stet is a longer session, which draws the live picture, the replay and
 | Call | What it does |
 |-|-|
 | `record(capture)` | Lends `capture` a buffer to fill, and says whether that frame finished an attempt. |
+| `has_moved_too_long()` | Says whether the movement under way has already outlasted `longest_attempt`. |
 | `set_hold(hold)` | Changes the hold from the next frame. The other settings are fixed. |
 | `replay(attempt, speed, beside)` | Starts a replay at 1 to 100 percent of full speed. `set_speed` and `stop_replay` control it. |
 | `next_view()` | Returns the frames to draw, or none once the replay is over. Call it once for each camera frame, or not at all to pause. |
@@ -70,6 +71,23 @@ The last three have only been tried with simulated pictures, so watch `practice.
 - Frames that change too few pixels count toward the pause, even at the slow end or start of a movement. So a pause that's shorter than the `hold` can still split a very slow sign. A longer hold helps.
 - `sway` is measured from the earlier frame, and not from the middle of the sway. So it has to cover all of the drift in one `hold`, and swaying a pixel each way can take a `sway` of 2 if the figure's edges are sharp.
 - It doesn't apply from one frame to the next, so a quick sway of a sharp edge is still movement. So is a change of light.
+
+### When a movement never ends
+A blinking light or heavy grain can keep a movement going for ever. `record` then answers `signing` to every frame, and finds no attempt. Between any two frames, your app can ask whether that's happening, and warn the learner.
+
+```stet
+import signing/mirror { Mirror }
+
+// What to show under the live picture.
+fn warning(practice: Mirror) -> Str? {
+  if not practice.has_moved_too_long() { return none }
+  "This has gone on too long for a sign. Is something else in the picture moving?"
+}
+```
+
+If the warning stays while the learner is still, look for something else that's moving, or raise `noise`.
+
+The answer is yes if the movement has more frames than `longest_attempt`, from its first moving frame to its latest, both included. The pause since then doesn't count, and with no movement under way it's no. Asking changes nothing, so the movement goes on until it pauses for the `hold`, and is then `too_long`.
 
 ### Changing the hold
 The hold can go on a slider. Change it between any two camera frames, as often as you like.
@@ -172,6 +190,7 @@ A failure of your `read` or `write` is passed on. Otherwise an import gives the 
 - Drifting within `sway` doesn't add up to a movement during a pause, in any direction and with grain up to `noise`, so long as nothing new comes into view. From one frame to the next, it can still count as one. A `sway` of 0 makes no allowance for drift.
 - A slow hand is noticed once it has changed `min_movement` pixels by more than `noise` and `sway` allow. That's measured from the last frame that moved, or between attempts from one `hold` ago, which is less far back just after the hold is lengthened. A hand that changes fewer can count as paused, even if it has gone further than `sway`.
 - An attempt that's no longer than `longest_attempt` has all of its movement and its lead-in, however full the pool is. A longer one is `too_long`, and has its last `lead_in` + `longest_attempt` frames. Neither reaches back into the attempt before, or past the camera's first frame.
+- `has_moved_too_long()` is true exactly while the movement under way has more frames than `longest_attempt`, up to its latest moving one. It then stays true until that movement ends as `too_long`, and it was true before any that ends so. Only a recorded frame changes it.
 - A frame is recorded unless the camera fails, and a failed one doesn't count toward a pause.
 
 ### A change of hold

@@ -342,7 +342,7 @@ pub fn Mirror.has_moved_too_long(self) -> Bool {
       and not is_still(@detector.moved, first + @plan.longest_attempt, @pool.recorded)
   }
 
-  false
+  @detector.attempt is some(movement) and movement.size() > @plan.longest_attempt
 }
 
 // Changes the hold from the next frame on, even for a pause that has begun. A longer one takes its
