@@ -179,7 +179,8 @@ A failure of your `read` or `write` is passed on. Otherwise an import gives the 
 - A handle is good only with the mirror that it came from. Nothing checks that, and another mirror may show, save or export some other sign for it.
 - Failed frames don't count as time, however many there are, so signing before and after an outage can be one attempt.
 - Your camera has to fill its whole buffer. What it leaves is an older picture, which is recorded as new and can count as movement.
-- The pool has to fit in memory. One that doesn't isn't refused, and `Mirror.new` runs out of memory.
+- The pool has to fit in memory. `Mirror.new` takes all of it, by writing to every byte, so recording needs no more. A pool that doesn't fit isn't refused: `Mirror.new` runs out of memory, and the system may end your app.
+- The pool isn't locked in memory. A system that swaps or compresses memory can take some of it back, or let a pool be made that doesn't fit, and recording may then stall or run out. Saving, naming and importing still take a little, for the list of favorites and their names.
 - Moving the simulated camera's hand in 0 frames does nothing.
 
 ## What's proved
@@ -231,6 +232,8 @@ A failure of your `read` or `write` is passed on. Otherwise an import gives the 
 - That a gently swaying figure is paused from one frame to the next
 - That a new hold never makes a sign of a picture that stays as it is
 - That a hold which is changed back before the next frame or import has no effect
+- That the default settings keep a slow sign whole: at 160 × 120, with a hand that goes about 12 pixels in up to 3s, and a pause of up to 18 frames
+- That a new mirror has really been given its pool's memory, which test/memory.stet measures
 - The simulated camera
 
 tests/model.tests compares the mirror with a model that never forgets a frame, test/hour.stet checks each replayed frame through an hour of practice, test/longest_sign.stet takes the longest sign through a file, and test/longest_hold.stet takes it through the longest hold.

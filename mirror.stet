@@ -185,7 +185,7 @@ pub unique type Mirror {
     Slot.lend never called and Slot.fill never called
   }
 
-// Allocates the whole pool.
+// Takes all of the pool's memory, so that recording needs no more.
 pub fn Mirror.new(settings: Settings) -> Mirror fails BadSettings {
   claim succeeds == settings.are_usable()
   claim if succeeds { result.plan.follows(settings) }

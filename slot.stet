@@ -6,7 +6,13 @@ must only panic explicitly
 
 pub unique type Slot { pub readonly number: Int, pixels: List<u8> }
 
-pub fn Slot.new(size: Size) -> Slot { Slot { number: 0, pixels: List.filled(size, u8(0)) } }
+// Makes a black picture, and takes its memory now. A large list that starts as zeros is never
+// written to, so the system wouldn't hand over its memory until the camera first used it.
+pub fn Slot.new(size: Size) -> Slot {
+  var pixels = List.filled(size, u8(1))
+  pixels.fill(0)
+  Slot { number: 0, pixels }
+}
 
 // Has the camera, or an import, write a frame in place.
 pub fn Slot.fill<E>(edit self, number: Int, capture: fn(edit [u8]) fails E) fails E {
