@@ -5,6 +5,8 @@ import ./lesson { bring_in, exported, mum, pictures, record_all, tiny, unnamed }
 // Live recording needs 3 * (1 + 6) + 2 + 1 = 24 of these frames, which leaves 16 for favorites.
 const roomy = Settings { ..tiny, longest_attempt: 6s, pool_frames: 40 }
 
+const usual = Settings { width: 160, height: 120 }
+
 const abc: List<List<u8>> = [[10, 10], [50, 10], [50, 90]]
 
 fn spelled(letters: Str) -> List<List<u8>> { letters.bytes.map(letter => abc[letter - 'A']) }
@@ -49,7 +51,7 @@ fn sign_slowly(edit camera: Camera, edit practice: Mirror) -> List<(Text, Int)> 
 }
 
 test "a longer hold mends a sign that was split, and the favorite stays" {
-  var camera = Camera.new(160, 120), practice = Mirror.new(Settings { width: 160, height: 120 })
+  var camera = Camera.new(160, 120), practice = Mirror.new(usual)
   expect sign_slowly(edit camera, edit practice) == [("15 to 41", 65), ("57 to 83", 107)]
   down = try practice.latest
   practice.save(down)
@@ -167,4 +169,45 @@ test "imports after a shorter hold can't take the frames of the attempt that's a
 
   expect show(edit practice, "C") == ["51 to 57"]
   expect pictures(practice, try practice.latest) == spelled("BABABAC")
+}
+
+// Live recording needs 790 of the 1800 frames, and these 37 favorites have 999.
+fn crowded() -> Mirror {
+  var camera = Camera.new(160, 120), practice = Mirror.new(usual)
+  camera.pause(20)
+  for sign in 0..37 {
+    camera.move_hand(if sign % 2 == 0 { Point { x: 55, y: 48 } } else { at_rest }, 12)
+    camera.pause(24)
+  }
+
+  while camera.frames_left() > 0 {
+    event = practice.record((edit pixels) => camera.capture(edit pixels))
+    if event is :finished(attempt) { practice.save(attempt) }
+  }
+
+  expect practice.favorites.map(favorite => favorite.size()) == List.filled(37, 27)
+  practice
+}
+
+fn answer_to(edit practice: Mirror, hold: Duration) -> Text {
+  practice.set_hold(hold) catch refusal { return "{refusal}" }
+  "accepted"
+}
+
+test "a hold that only the favorites are in the way of says so" {
+  var practice = crowded()
+  expect answer_to(edit practice, 1.5s) == "that hold needs 10 frames that favorites are using"
+  expect answer_to(edit practice, 1.2s) == "that hold needs 1 frame that favorites are using"
+  expect practice.room_to_save() == 11
+  expect answer_to(edit practice, 1160ms) == "accepted"
+  practice.forget(practice.favorites[0])
+  expect answer_to(edit practice, 1.5s) == "accepted"
+}
+
+test "one that wouldn't fit without them is refused as it is for a new mirror" {
+  var practice = crowded(), empty = Mirror.new(usual)
+  expect answer_to(edit practice, 34_460ms) == "that hold needs 999 frames that favorites are using"
+  expect practice.set_hold(34_500ms) fails :pool_too_small(1801)
+  expect empty.set_hold(34_500ms) fails :pool_too_small(1801)
+  expect Mirror.new(Settings { ..usual, hold: 34_500ms }) fails :pool_too_small(1801)
 }
