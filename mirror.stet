@@ -354,8 +354,10 @@ pub fn Mirror.set_hold(edit self, hold: Duration) fails BadSettings {
 
   claim if hold <= 0s {
     fails :out_of_range(name) and name == "hold"
+  } else if live_frames > old @plan.pool_frames {
+    fails :pool_too_small(needed) and needed == live_frames
   } else if pool_needed > old @plan.pool_frames {
-    fails :pool_too_small(needed) and needed == pool_needed
+    fails :favorites_in_the_way(short) and short == pool_needed - old @plan.pool_frames
   } else {
     succeeds and @plan.hold == frames
   }
@@ -881,6 +883,6 @@ spec fn unsaved_size(attempt: Attempt?, favorites: [Attempt]) -> Int {
   }
 }
 
-spec fn frames_in(attempts: [Attempt]) -> Int {
+internal spec fn frames_in(attempts: [Attempt]) -> Int {
   attempts.sum(attempt => attempt.span.end - attempt.span.start)
 }

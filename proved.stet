@@ -1,7 +1,7 @@
 // This file is only here for its proofs, and the package's users can't import it.
 
 import ./detector { Span }
-import ./mirror { Attempt, Event, Mirror, Refusal, Speed, View, read_frames }
+import ./mirror { Attempt, BadSettings, Event, Mirror, Refusal, Speed, View, frames_in, read_frames }
 import ./pool { Pool }
 import ./replay { Replay, first_movement, position, replay_length, shows_step }
 import ./slot { Slot }
@@ -139,6 +139,25 @@ pub proof fn handles_show_the_attempt(practice: Mirror, attempt: Attempt, index:
   claim attempt.frame(index) is some(frame)
     and practice.pixels(frame) is some(pixels)
     and pixels == practice.picture(attempt.span.start + index)
+}
+
+// Asks for a hold. If the favorites are in its way, forgets those of these that it can, and asks
+// again. Returns how many frames it was short by, and whether it was then accepted.
+pub fn make_room_for(edit practice: Mirror, hold: Duration, unwanted: [Attempt]) -> (Int, Bool)? {
+  // The favorites have that many frames. Forgetting that many is enough, and fewer isn't.
+  claim if result is some((short, is_accepted)) {
+    1 <= short <= frames_in(old practice.favorites)
+      and is_accepted == (frames_in(old practice.favorites) - frames_in(practice.favorites) >= short)
+  }
+
+  some(:favorites_in_the_way(short)) = refusal_of(edit practice, hold) else return none
+  for favorite in unwanted { practice.forget(favorite) catch _ {} }
+  (short, refusal_of(edit practice, hold) is none)
+}
+
+fn refusal_of(edit practice: Mirror, hold: Duration) -> BadSettings? {
+  practice.set_hold(hold) catch refusal { return refusal }
+  none
 }
 
 // What a caller might do between one view and the next.

@@ -36,7 +36,13 @@ pub data Settings {
   sway: Int? = none,
 }
 
-pub type BadSettings = out_of_range(Text) | pool_too_small(i128) | pool_too_large
+pub type BadSettings =
+  | out_of_range(Text)
+  // Live recording needs a pool of this many frames, even with no favorites.
+  | pool_too_small(i128)
+  | pool_too_large
+  // A running mirror's new hold would fit if its favorites had this many fewer frames.
+  | favorites_in_the_way(Int)
 
 BadSettings is Shown {
   fn text(self) -> Text {
@@ -44,6 +50,8 @@ BadSettings is Shown {
       :out_of_range(name) => "the setting {name} is out of range"
       :pool_too_small(needed) => "live recording needs pool_frames to be at least {needed}"
       :pool_too_large => "the pool has more bytes than can be addressed"
+      :favorites_in_the_way(frames) =>
+        "that hold needs {frames.with_noun("frame", "frames")} that favorites are using"
     }
   }
 }

@@ -159,10 +159,15 @@ fn Model.pool_needed(self, hold: Int) -> Int {
 
 fn Model.set_hold(edit self, edit practice: Mirror, hold: Int) {
   refusal = refusal_of(() => practice.set_hold(1s * hold))
+  live_frames = @pool_needed(hold) - @favorites.sum(i => @takes[i].frames.size)
   if hold <= 0 {
     expect refusal == BadSettings.out_of_range("hold")
+  } else if live_frames > @settings.pool_frames {
+    expect refusal == BadSettings.pool_too_small(live_frames)
+    expect refusal
+      == refusal_of(() => { _ = Mirror.new(Settings { ..@settings, hold: 1s * hold }) })
   } else if @pool_needed(hold) > @settings.pool_frames {
-    expect refusal == BadSettings.pool_too_small(@pool_needed(hold))
+    expect refusal == BadSettings.favorites_in_the_way(@pool_needed(hold) - @settings.pool_frames)
   } else {
     expect refusal is none
     @settings.hold = 1s * hold
