@@ -16,6 +16,7 @@ None.
 10. Changing the hold never disturbs what I'm watching or have saved, and is never taken for a sign.
 11. If I'm told that a movement has gone on too long, it can only end as `too_long`. Any that ends so was known to be before it ended.
 12. Once my mirror is made, recording needs no more memory.
+13. If a hold is refused because of my favorites, forgetting that many frames of them lets me have it, and forgetting fewer doesn't.
 
 ## Other rules
 - Live recording keeps room for the longest attempt with its lead-in and its closing pause, for the latest attempt, and for one replay. Favorites, saved or imported, may have all the rest.

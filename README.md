@@ -111,9 +111,10 @@ It's rounded up to whole frames, and applies from the next one, even to a pause 
 | Refusal | |
 |-|-|
 | `out_of_range("hold")` | The hold is 0 or less. |
-| `pool_too_small(needed)` | Live recording with that hold, and the favorites, would need a pool of this many frames. Forget a favorite, or choose a shorter hold. |
+| `pool_too_small(needed)` | Even with no favorites, live recording with that hold would need a pool of this many frames. Choose a shorter hold. |
+| `favorites_in_the_way(frames)` | The hold would fit with no favorites, and is short by this many frames. Forget at least that many frames of them, or choose a shorter hold. |
 
-These are cases of `BadSettings`, as when the mirror is made. A refused change changes nothing.
+These are cases of `BadSettings`, and the first two are just as when a mirror is made with that hold. A refused change changes nothing.
 
 ### Keeping a sign
 Your app stores the bytes, so the package needs no access to files.
@@ -196,6 +197,7 @@ A failure of your `read` or `write` is passed on. Otherwise an import gives the 
 
 ### A change of hold
 - It's refused exactly when the hold is 0 or less, or the pool has no room for it beside the favorites. A refused change does nothing, and nor does giving the same hold.
+- It's `pool_too_small`, with what live recording alone needs, exactly when it wouldn't fit even with no favorites. Any other that has no room is `favorites_in_the_way`. The favorites then have that many frames, forgetting that many or more gets the hold accepted, and forgetting fewer doesn't.
 - It leaves every frame, the live picture, the latest attempt, the replay and its place, the favorites, their names, the other settings and the pause so far as they were.
 - It never brings back an old picture to compare with. Between attempts, a longer hold looks no further back than the old one was about to, and never to before the last movement's end.
 
@@ -231,6 +233,7 @@ A failure of your `read` or `write` is passed on. Otherwise an import gives the 
 - The order of the favorites after one is forgotten
 - That a gently swaying figure is paused from one frame to the next
 - That a new hold never makes a sign of a picture that stays as it is
+- That a hold's `pool_too_small` has the same number as a new mirror's
 - That a hold which is changed back before the next frame or import has no effect
 - That the default settings keep a slow sign whole: at 160 × 120, with a hand that goes about 12 pixels in up to 3s, and a pause of up to 18 frames
 - That a new mirror has really been given its pool's memory, which test/memory.stet measures

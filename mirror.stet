@@ -346,7 +346,7 @@ pub fn Mirror.has_moved_too_long(self) -> Bool {
 }
 
 // Changes the hold from the next frame on, even for a pause that has begun. A longer one takes its
-// room from the favorites', and is refused as `pool_too_small` if they've used that.
+// room from the favorites', and is refused as `favorites_in_the_way` if they've used that.
 pub fn Mirror.set_hold(edit self, hold: Duration) fails BadSettings {
   spec frames = setup.whole_frames(hold, old @plan.frames_per_second)
   spec live_frames = 3 * (old @plan.lead_in + old @plan.longest_attempt) + frames + 1

@@ -1,7 +1,9 @@
 // This file is only here for its proofs, and the package's users can't import it.
 
 import ./detector { Span }
-import ./mirror { Attempt, BadSettings, Event, Mirror, Refusal, Speed, View, frames_in, read_frames }
+import ./mirror {
+  Attempt, BadSettings, Event, Mirror, Refusal, Speed, View, frames_in, read_frames,
+}
 import ./pool { Pool }
 import ./replay { Replay, first_movement, position, replay_length, shows_step }
 import ./slot { Slot }
@@ -147,11 +149,15 @@ pub fn make_room_for(edit practice: Mirror, hold: Duration, unwanted: [Attempt])
   // The favorites have that many frames. Forgetting that many is enough, and fewer isn't.
   claim if result is some((short, is_accepted)) {
     1 <= short <= frames_in(old practice.favorites)
-      and is_accepted == (frames_in(old practice.favorites) - frames_in(practice.favorites) >= short)
+      and is_accepted
+        == (frames_in(old practice.favorites) - frames_in(practice.favorites) >= short)
   }
 
   some(:favorites_in_the_way(short)) = refusal_of(edit practice, hold) else return none
-  for favorite in unwanted { practice.forget(favorite) catch _ {} }
+  for favorite in unwanted {
+    practice.forget(favorite) catch _ {}
+  }
+
   (short, refusal_of(edit practice, hold) is none)
 }
 

@@ -117,8 +117,10 @@ internal fn Settings.plan(self) -> Plan fails BadSettings {
 internal fn Plan.with_hold(self, time: Duration, saved_frames: Size) -> Plan fails BadSettings {
   if time <= 0s { fail :out_of_range("hold") }
   hold = frames_in(time, @frames_per_second)
-  needed = live_frames(@clip_size(), hold) + saved_frames
+  needed = live_frames(@clip_size(), hold)
   if @pool_frames < needed { fail :pool_too_small(needed) }
+  room = Size(@pool_frames - needed)
+  if saved_frames > room { fail :favorites_in_the_way(saved_frames - room) }
   Plan { ..self, hold: Size(hold) }
 }
 

@@ -131,7 +131,7 @@ test "a longer hold may take the last spare frame, but not one more" {
   _ = show(edit practice, "AABBB")
   favorite = try practice.latest
   practice.save(favorite)
-  expect practice.set_hold(17s) fails :pool_too_small(41)
+  expect practice.set_hold(17s) fails :favorites_in_the_way(1)
   expect practice.set_hold(Duration.from_ms(Int.max_value())) fails :pool_too_small(_)
   expect practice.room_to_save() == 14
 
