@@ -174,11 +174,13 @@ A failure of your `read` or `write` is passed on. Otherwise an import gives the 
 - Each frame of the hold takes one from the favorites' room, so it can't grow past what they leave. With the defaults and no favorites, the longest is 1034 frames, or about 34s. To be sure of a slider's whole range, keep `room_to_save()` at the frames that it could still add.
 - A shorter hold gives its room back at once. But if a pause has already reached it, that pause and one more frame keep their room until the next frame is recorded.
 - Between attempts, a longer hold doesn't look further back than the old one was about to, so that an old picture isn't taken for a sign. After going from 1s to 3s, it's 2s before a very slow hand is measured over all three.
+- A longer hold makes fading light likelier to count as an attempt, since a slow change is measured over a whole hold. That attempt replaces an unsaved sign.
 - A movement that's shorter than `shortest_attempt` is dropped even if it was a very quick sign. Two twitches with less than a `hold` between them are one movement, which may be long enough to be an attempt.
 - An attempt that outlasts `longest_attempt` isn't split. It's reported as `too_long`, and may lose its beginning.
 - Favorites can't have live recording's room. They're kept in memory, and go when the mirror does unless you export them.
 - A handle is good only with the mirror that it came from. Nothing checks that, and another mirror may show, save or export some other sign for it.
 - Failed frames don't count as time, however many there are, so signing before and after an outage can be one attempt.
+- If your camera drops a frame, have `capture` fail, and don't blank it. Black frames count as movement, so two of them can replace an unsaved sign.
 - Your camera has to fill its whole buffer. What it leaves is an older picture, which is recorded as new and can count as movement.
 - The pool has to fit in memory. `Mirror.new` takes all of it, by writing to every byte, so recording needs no more. A pool that doesn't fit isn't refused: `Mirror.new` runs out of memory, and the system may end your app.
 - The pool isn't locked in memory. A system that swaps or compresses memory can take some of it back, or let a pool be made that doesn't fit, and recording may then stall or run out. Saving, naming and importing still take a little, for the list of favorites and their names.
