@@ -38,3 +38,4 @@ None.
 - Moving the simulated hand in 0 frames does nothing.
 - A new hold that comes to the same number of frames does nothing.
 - Of several holds between two frames, only the last counts. But what an import took from the pool under a shorter one can't be looked back to.
+- A refusal's text writes a shortfall of 1,000 frames or more with a comma, as in "that hold needs 1,010 frames that favorites are using".

@@ -67,7 +67,7 @@ A frame has one byte of brightness for each pixel. To show it as a mirror would,
 | `sway` | `width` / 160, rounded down, and at most 8 | How far the learner may drift during a pause, from 0 to 8 pixels. Against the last frame that moved, or the one a `hold` ago, a pixel only counts if it's more than `noise` brighter or darker than all that were within `sway` columns and rows of it. |
 
 The last three have only been tried with simulated pictures, so watch `practice.movement` as you choose them for a real camera.
-- Pixels can't always tell a sway from a slow hand. A hand that goes no further than `sway` in a whole `hold` counts as paused, and so does one that changes fewer than `min_movement` pixels beyond that. Lower `min_movement` for smaller frames.
+- Pixels can't always tell a sway from a slow hand. A hand that goes no further than `sway` in a whole `hold` counts as paused, and so does one that changes fewer than `min_movement` pixels beyond that. Lower `min_movement` for smaller frames, but the lower it is, the less grain it takes to count as movement.
 - Frames that change too few pixels count toward the pause, even at the slow end or start of a movement. So a pause that's shorter than the `hold` can still split a very slow sign. A longer hold helps.
 - `sway` is measured from the earlier frame, and not from the middle of the sway. So it has to cover all of the drift in one `hold`, and swaying a pixel each way can take a `sway` of 2 if the figure's edges are sharp.
 - It doesn't apply from one frame to the next, so a quick sway of a sharp edge is still movement. So is a change of light.

@@ -165,6 +165,7 @@ pub unique type Mirror {
     @latest == old @latest and @movement == old @movement and identical(@detector, old @detector)
   }
 
+  // Nor can any other call make a movement too long, or take that back.
   claim every pub method except [record] {
     @has_moved_too_long() == (old self).has_moved_too_long()
   }
