@@ -1,5 +1,5 @@
 import mirror { Attempt, Mirror }
-import ./studio { film, shown, small }
+import ./helpers/marks { film, shown, small }
 
 // Films two attempts, and saves the first.
 fn favorite_and_attempt(edit practice: Mirror, first: Str, second: Str) -> (Attempt, Attempt) {

@@ -1,7 +1,7 @@
 // A light that keeps blinking is a movement that never ends, and the app has to be able to tell.
 
 import mirror { Mirror, Settings }
-import ./lesson { bring_in, exported }
+import ./helpers/signs { bring_in, exported }
 
 // The longest attempt is 240 frames, the hold is 24 and the lead-in is 15.
 const usual = Settings { width: 160, height: 120 }

@@ -1,7 +1,8 @@
 // Imports that are refused or fail.
 
 import mirror { Frame, Mirror, Settings }
-import ./lesson { Tape, altered, bring_in, mum, pictures, record_all, tiny, tiny_film, unnamed }
+import ./helpers/letters { pictures, record_all, tiny, tiny_film }
+import ./helpers/signs { Tape, altered, bring_in, mum, unnamed }
 
 // Has `disturb` act on a mirror in mid-sign, which then has to go on as if it hadn't.
 fn leaves_no_trace(disturb: fn(edit Mirror)) {

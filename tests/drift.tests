@@ -1,7 +1,8 @@
 // A slow change is measured over a whole hold, so a new hold mustn't make a sign of an old picture.
 
 import mirror { Event, Mirror, Settings }
-import ./lesson { bring_in, record_all, tiny, unnamed }
+import ./helpers/letters { record_all, tiny }
+import ./helpers/signs { bring_in, unnamed }
 
 type Hold = Int where 1 <= it <= 20
 

@@ -1,5 +1,6 @@
 import mirror { Mirror }
-import ./lesson { exported, mum, record_all, tiny, tiny_film, unnamed }
+import ./helpers/letters { record_all, tiny, tiny_film }
+import ./helpers/signs { exported, mum, unnamed }
 
 test "an attempt is exported with its name, if it has one" {
   var practice = Mirror.new(tiny)

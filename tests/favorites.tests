@@ -1,5 +1,5 @@
 import mirror { Attempt, Mirror, Settings }
-import ./studio { contents, film, small }
+import ./helpers/marks { contents, film, small }
 
 // Films an attempt that has this many frames, with its lead-in.
 fn attempt_of(edit practice: Mirror, size: Int) -> Attempt {

@@ -1,15 +1,12 @@
 import mirror { Attempt, Event, Mirror, Settings }
 import ../camera { Camera, Point, at_rest }
-import ./lesson { bring_in, exported, mum, pictures, record_all, tiny, unnamed }
+import ./helpers/letters { pictures, record_all, spelled, tiny }
+import ./helpers/signs { bring_in, exported, mum, unnamed }
 
 // Live recording needs 3 * (1 + 6) + 2 + 1 = 24 of these frames, which leaves 16 for favorites.
 const roomy = Settings { ..tiny, longest_attempt: 6s, pool_frames: 40 }
 
 const usual = Settings { width: 160, height: 120 }
-
-const abc: List<List<u8>> = [[10, 10], [50, 10], [50, 90]]
-
-fn spelled(letters: Str) -> List<List<u8>> { letters.bytes.map(letter => abc[letter - 'A']) }
 
 fn show(edit practice: Mirror, letters: Str) -> List<Text> {
   record_all(edit practice, spelled(letters)).map(described)

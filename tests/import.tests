@@ -1,8 +1,7 @@
 import mirror { Attempt, Mirror, Settings, View }
 import ../camera { Camera, Point, at_rest }
-import ./lesson {
-  Tape, altered, bring_in, exported, mum, pictures, record_all, tiny, tiny_film, unnamed,
-}
+import ./helpers/letters { pictures, record_all, tiny, tiny_film }
+import ./helpers/signs { Tape, altered, bring_in, exported, mum, unnamed }
 
 fn sign_mother(edit practice: Mirror, pause: Size, seed: Int) -> Attempt {
   var camera = Camera.new(160, 120, seed)

@@ -2,8 +2,8 @@
 
 import mirror { Attempt, BadSettings, Event, Mirror, Refusal, Settings, Speed }
 import random
-import ./lesson { bring_in, exported }
-import ./studio { contents, film_frame, shown, small }
+import ./helpers/signs { bring_in, exported }
+import ./helpers/marks { contents, film_frame, shown, small }
 
 type Few = Int where 0 <= it <= 9
 type Short = Int where 1 <= it <= 4

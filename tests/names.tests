@@ -1,5 +1,5 @@
 import mirror { Attempt, Mirror }
-import ./studio { film, small }
+import ./helpers/marks { film, small }
 
 fn new_favorite(edit practice: Mirror) -> Attempt {
   attempt = film(edit practice, "...x...")[0]

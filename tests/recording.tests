@@ -1,5 +1,5 @@
 import mirror { Mirror, Settings }
-import ./studio { contents, film, film_frame, shown, small }
+import ./helpers/marks { contents, film, film_frame, shown, small }
 
 test "an attempt runs from its lead-in to its last movement, across a short pause" {
   var practice = Mirror.new(small)

@@ -1,5 +1,5 @@
 import mirror { Mirror, Settings, Speed }
-import ./studio { contents, film, shown, small }
+import ./helpers/marks { contents, film, shown, small }
 
 // Plays the rest of the replay, while the camera records this script at each tick.
 fn watch(edit practice: Mirror, meanwhile: Str = ".") -> List<Int> {

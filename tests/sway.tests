@@ -1,7 +1,7 @@
 import math { tau }
 import mirror { Event, Mirror, Settings }
 import random
-import ./studio { small }
+import ./helpers/marks { small }
 
 // How much of the pixel at this place is covered by a stretch that begins at `start`.
 fn covered(at: Int, start: F64, size: Int) -> F64 {

@@ -1,6 +1,6 @@
 import mirror { Attempt, Event, Mirror, Settings }
 import ../camera { Camera, Point, at_rest }
-import ./studio { contents, film, shown, small }
+import ./helpers/marks { contents, film, shown, small }
 
 test "a twitch doesn't throw away the sign before it" {
   var camera = Camera.new(160, 120), practice = Mirror.new(Settings { width: 160, height: 120 })

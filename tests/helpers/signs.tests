@@ -2,25 +2,9 @@
 
 import codec
 import crc
-import mirror { Attempt, Event, Mirror, Settings }
+import mirror { Attempt, Mirror }
 
-// Live recording needs 3 * (1 + 3) + 2 + 1 = 15 of these frames, which leaves 6 for favorites.
-pub const tiny = Settings {
-  width: 2,
-  height: 1,
-  frames_per_second: 1,
-  pool_frames: 21,
-  hold: 2s,
-  lead_in: 1s,
-  longest_attempt: 3s,
-  noise: 10,
-  min_movement: 1,
-}
-
-// Its last frame finishes an attempt that has frames 1 to 3.
-pub const tiny_film: List<List<u8>> = [[10, 10], [10, 10], [50, 10], [50, 90], [50, 90], [50, 90]]
-
-// That attempt's stored form, with the name MUM and with none.
+// The stored form of the attempt in letters.tests's `tiny_film`, with the name MUM and with none.
 pub fn mum() -> List<u8> { tiny_header() + hex("03 4d554d 0a0a320a325a a425f724") }
 pub fn unnamed() -> List<u8> { tiny_header() + hex("00 0a0a320a325a 3f345e9c") }
 
@@ -31,10 +15,6 @@ fn tiny_header() -> List<u8> {
 
 fn hex(digits: Str) -> List<u8> {
   codec.from_hex(digits.replace(" ", "")) else panic("these are pairs of hex digits")
-}
-
-pub fn record_all(edit practice: Mirror, pictures: [List<u8>]) -> List<Event> {
-  pictures.map(picture => practice.record((edit pixels) => pixels.copy_from(picture)))
 }
 
 pub fn exported(practice: Mirror, attempt: Attempt) -> List<u8> {
@@ -64,11 +44,4 @@ pub fn altered(sign: [u8], at: Size, replacement: [u8]) -> List<u8> {
   bytes[at..at + replacement.size].copy_from(replacement)
   bytes.put_le32(crc.crc32(0, bytes))
   bytes
-}
-
-// An attempt's pictures, for those that are still in the pool.
-pub fn pictures(practice: Mirror, attempt: Attempt) -> List<List<u8>> {
-  List
-    .filled_by(attempt.size(), i => i)
-    .filter_map(i => { copy try practice.pixels(try attempt.frame(i)) })
 }

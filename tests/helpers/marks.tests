@@ -1,5 +1,5 @@
-// Helpers that film from a script, at one frame a second, so that a test can count seconds as
-// frames.
+// Helpers that film from marks such as "..xx.", where each x is a frame that moves. There's one
+// frame a second, so that a test can count seconds as frames.
 
 import mirror { Attempt, Event, Frame, Mirror, Settings }
 
