@@ -1,18 +1,12 @@
 import ./mirror { Attempt, Mirror, Settings }
-
-const chin = Point { x: 55, y: 48 }
+import ./tests/helpers/filming { chin, film_script }
 
 // Films the whole script with the usual settings, in which the hold is 24 frames.
 fn attempts(edit camera: Camera) -> List<Attempt> {
   var practice = Mirror.new(Settings { width: camera.width, height: camera.height })
-  var found = List<Attempt>()
-  while camera.frames_left() > 0 {
-    if practice.record((edit pixels) => camera.capture(edit pixels)) is :finished(attempt) {
-      found.push(attempt)
-    }
-  }
-
-  found
+  film_script(edit practice, edit camera).filter_map(event => {
+    if event is :finished(attempt) { attempt } else { none }
+  })
 }
 
 test "grain alone isn't an attempt" {

@@ -1,3 +1,5 @@
+import ./tests/helpers/filming { Unplugged }
+
 // Records frames of one pixel, which holds the frame's number.
 fn Pool.film(edit self, count: Int) {
   for _ in 0..count {
@@ -56,8 +58,6 @@ test "released slots are reused before any frame in the ring is lost" {
   pool.film(2)
   expect pool.frames() == [2, 3, 6, 7, 8, 9]
 }
-
-data Unplugged {}
 
 test "a camera that fails halfway spoils nothing" {
   var pool = Pool.new(3, 1)

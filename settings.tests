@@ -1,4 +1,4 @@
-const usual = Settings { width: 160, height: 120 }
+import ./tests/helpers/filming { usual }
 
 test "times become frames, and are rounded up" {
   plan = usual.plan()

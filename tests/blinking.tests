@@ -1,10 +1,8 @@
 // A light that keeps blinking is a movement that never ends, and the app has to be able to tell.
 
-import mirror { Mirror, Settings }
+import mirror { Mirror }
+import ./helpers/filming { Unplugged, usual }
 import ./helpers/signs { bring_in, exported }
-
-// The longest attempt is 240 frames, the hold is 24 and the lead-in is 15.
-const usual = Settings { width: 160, height: 120 }
 
 // A mirror that films a plain wall with a light in its corner, and what it has said so far.
 type Room {
@@ -65,8 +63,6 @@ test "one more moving frame does" {
   room.film_through(400)
   expect room.warned == frames(270, 293) and room.endings == [(294, "too long", 16, 270)]
 }
-
-data Unplugged {}
 
 test "a failed frame, an import or a new hold leaves the answer as it was" {
   var lesson = Room.new(frames(20, 29))

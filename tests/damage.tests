@@ -1,6 +1,7 @@
 // Imports that are refused or fail.
 
 import mirror { Frame, Mirror, Settings }
+import ./helpers/filming { Unplugged }
 import ./helpers/letters { pictures, record_all, tiny, tiny_film }
 import ./helpers/signs { Tape, altered, bring_in, mum, unnamed }
 
@@ -59,8 +60,6 @@ test "a sign with any one byte changed is refused" {
     }
   })
 }
-
-data Unplugged {}
 
 test "a reader's failure is passed on, whichever piece it fails in" {
   // The pieces are the header, the name, three frames and the checksum.

@@ -1,12 +1,11 @@
 import mirror { Attempt, Event, Mirror, Settings }
-import ../camera { Camera, Point, at_rest }
+import ../camera { Camera, at_rest }
+import ./helpers/filming { chin, film_script, usual }
 import ./helpers/letters { pictures, record_all, spelled, tiny }
 import ./helpers/signs { bring_in, exported, mum, unnamed }
 
 // Live recording needs 3 * (1 + 6) + 2 + 1 = 24 of these frames, which leaves 16 for favorites.
 const roomy = Settings { ..tiny, longest_attempt: 6s, pool_frames: 40 }
-
-const usual = Settings { width: 160, height: 120 }
 
 fn show(edit practice: Mirror, letters: Str) -> List<Text> {
   record_all(edit practice, spelled(letters)).map(described)
@@ -32,16 +31,14 @@ fn times(count: Size, event: Text) -> List<Text> { List.filled(count, event) }
 // Films a sign that's held for a second. Returns each attempt, with the frame that finished it.
 fn sign_slowly(edit camera: Camera, edit practice: Mirror) -> List<(Text, Int)> {
   camera.pause(30)
-  camera.move_hand(Point { x: 55, y: 48 }, 12)
+  camera.move_hand(chin, 12)
   camera.pause(30)
   camera.move_hand(at_rest, 12)
   camera.pause(60)
+  start = (practice.live()?.number else -1) + 1
   var found = List<(Text, Int)>()
-  while camera.frames_left() > 0 {
-    event = practice.record((edit pixels) => camera.capture(edit pixels))
-    if event is not :waiting | :signing {
-      found.push((described(event), practice.live()?.number else panic("a frame was recorded")))
-    }
+  for i, event in film_script(edit practice, edit camera) {
+    if event is not :waiting | :signing { found.push((described(event), start + i)) }
   }
 
   found
@@ -173,13 +170,11 @@ fn crowded() -> Mirror {
   var camera = Camera.new(160, 120), practice = Mirror.new(usual)
   camera.pause(20)
   for sign in 0..37 {
-    camera.move_hand(if sign % 2 == 0 { Point { x: 55, y: 48 } } else { at_rest }, 12)
+    camera.move_hand(if sign % 2 == 0 { chin } else { at_rest }, 12)
     camera.pause(24)
-  }
-
-  while camera.frames_left() > 0 {
-    event = practice.record((edit pixels) => camera.capture(edit pixels))
-    if event is :finished(attempt) { practice.save(attempt) }
+    for event in film_script(edit practice, edit camera) {
+      if event is :finished(attempt) { practice.save(attempt) }
+    }
   }
 
   expect practice.favorites.map(favorite => favorite.size()) == List.filled(37, 27)

@@ -1,30 +1,28 @@
 import mirror { Attempt, Mirror, Settings, View }
-import ../camera { Camera, Point, at_rest }
+import ../camera { Camera, at_rest }
+import ./helpers/filming { chin, film_script, usual }
 import ./helpers/letters { pictures, record_all, tiny, tiny_film }
 import ./helpers/signs { Tape, altered, bring_in, exported, mum, unnamed }
 
 fn sign_mother(edit practice: Mirror, pause: Size, seed: Int) -> Attempt {
   var camera = Camera.new(160, 120, seed)
   camera.pause(pause)
-  camera.move_hand(Point { x: 55, y: 48 }, 12)
+  camera.move_hand(chin, 12)
   camera.move_hand(at_rest, 12)
   camera.pause(24)
-  while camera.frames_left() > 0 {
-    _ = practice.record((edit pixels) => camera.capture(edit pixels))
-  }
-
+  _ = film_script(edit practice, edit camera)
   practice.latest else panic("the pause ends the attempt")
 }
 
 test "a sign from the lesson plays beside one that's made at home" {
-  var lesson = Mirror.new(Settings { width: 160, height: 120 })
+  var lesson = Mirror.new(usual)
   taught = sign_mother(edit lesson, pause: 30, seed: 0)
   lesson.save(taught)
   lesson.set_name(taught, "MOTHER")
   bytes = exported(lesson, taught)
   expect bytes.size == 748_856
 
-  var home = Mirror.new(Settings { width: 160, height: 120 })
+  var home = Mirror.new(usual)
   mother = bring_in(edit home, bytes)
   expect home.room_to_save() == 971 and home.latest is none and home.live() is none
   expect exported(home, mother) == bytes

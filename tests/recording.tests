@@ -1,4 +1,5 @@
 import mirror { Mirror, Settings }
+import ./helpers/filming { Unplugged }
 import ./helpers/marks { contents, film, film_frame, shown, small }
 
 test "an attempt runs from its lead-in to its last movement, across a short pause" {
@@ -98,8 +99,6 @@ test "an old handle finds nothing, and not the frame that took its place" {
   _ = film(edit practice, ".".repeat(38))
   expect practice.pixels(frame) is none
 }
-
-data Unplugged {}
 
 test "a frame that the camera fails to finish isn't part of anything" {
   var practice = Mirror.new(small)

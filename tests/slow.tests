@@ -3,19 +3,15 @@
 import math { tau }
 import mirror { Mirror, Settings }
 import ../camera { Camera, Point, at_rest }
-
-// The hold is 24 frames, and the lead-in is 15.
-const usual = Settings { width: 160, height: 120 }
+import ./helpers/filming { chin, film_script, usual }
 
 const throat = Point { x: 55, y: 58 }
-const chin = Point { x: 55, y: 48 }
 
 // Films the whole script. For each attempt, returns its first frame, its first movement and its
 // last frame.
 fn attempts(take camera: Camera, settings: Settings = usual) -> List<(Int, Int, Int)> {
   var practice = Mirror.new(settings), found = List<(Int, Int, Int)>()
-  while camera.frames_left() > 0 {
-    event = practice.record((edit pixels) => camera.capture(edit pixels))
+  for event in film_script(edit practice, edit camera) {
     if event is :finished(attempt) | :too_long(attempt) {
       first = attempt.frame(0)?.number else panic("an attempt has a frame")
       found.push((first, first + attempt.lead_in, first + attempt.size() - 1))

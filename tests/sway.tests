@@ -1,6 +1,7 @@
 import math { tau }
 import mirror { Event, Mirror, Settings }
 import random
+import ./helpers/filming { usual }
 import ./helpers/marks { small }
 
 // How much of the pixel at this place is covered by a stretch that begins at `start`.
@@ -33,12 +34,10 @@ fn one_sign(settings: Settings) -> List<(Int, Int, Int)> {
   found
 }
 
-test "one sign by a learner who sways is one attempt" {
-  expect one_sign(Settings { width: 160, height: 120 }) == [(137, 75, 113)]
-}
+test "one sign by a learner who sways is one attempt" { expect one_sign(usual) == [(137, 75, 113)] }
 
 test "with no allowance for it, the sway is taken for eight more" {
-  expect one_sign(Settings { width: 160, height: 120, sway: 0 }).size == 9
+  expect one_sign(Settings { ..usual, sway: 0 }).size == 9
 }
 
 // Films frames of 3 x 2 whose bottom left pixel is 30, while one pixel of the top row takes these

@@ -1,19 +1,17 @@
 import mirror { Attempt, Event, Mirror, Settings }
 import ../camera { Camera, Point, at_rest }
+import ./helpers/filming { chin, film_script, usual }
 import ./helpers/marks { contents, film, shown, small }
 
 test "a twitch doesn't throw away the sign before it" {
-  var camera = Camera.new(160, 120), practice = Mirror.new(Settings { width: 160, height: 120 })
+  var camera = Camera.new(160, 120), practice = Mirror.new(usual)
   camera.pause(30)
-  camera.move_hand(Point { x: 55, y: 48 }, 12)
+  camera.move_hand(chin, 12)
   camera.move_hand(at_rest, 12)
   camera.pause(40)
   camera.move_hand(Point { x: 36, y: 88 }, 1)
   camera.pause(40)
-  var events = List<Event>()
-  while camera.frames_left() > 0 {
-    events.push(practice.record((edit pixels) => camera.capture(edit pixels)))
-  }
+  events = film_script(edit practice, edit camera)
 
   :finished(sign) = events[77] else panic("frame 77 should finish the sign")
   expect first_and_last(sign) == (15, 53)
@@ -23,7 +21,7 @@ test "a twitch doesn't throw away the sign before it" {
     == [Event.waiting] + List.filled(24, Event.signing) + [Event.too_short, Event.waiting]
 }
 
-const tiny = Settings { width: 16, height: 12 }
+const thumbnail = Settings { width: 16, height: 12 }
 
 // Films 90 frames of one shade, which flips in these frames. Returns each event that ends a
 // movement, with the number of its frame.
@@ -44,29 +42,36 @@ fn first_and_last(attempt: Attempt) -> (Int, Int) {
 }
 
 test "a movement that's one frame short isn't an attempt" {
-  var practice = Mirror.new(tiny)
+  var practice = Mirror.new(thumbnail)
   expect endings(edit practice, [30, 31, 32, 33, 34]) == [(58, Event.too_short)]
   expect practice.latest is none
 }
 
 test "one that's just long enough is, and its short pauses count" {
-  var practice = Mirror.new(tiny)
+  var practice = Mirror.new(thumbnail)
   flips: List<Int> = each([30, 31, 32, 33, 34, 35], [30, 35])
   expect endings(edit practice, flips) is [(59, :finished(attempt))]
     and first_and_last(attempt) == (15, 35)
 }
 
 test "a lamp that's switched on is only an attempt if there's no shortest" {
-  var practice = Mirror.new(tiny)
+  var practice = Mirror.new(thumbnail)
   expect endings(edit practice, [30]) == [(54, Event.too_short)]
 
-  var eager = Mirror.new(Settings { ..tiny, shortest_attempt: 0s })
+  var eager = Mirror.new(Settings { ..thumbnail, shortest_attempt: 0s })
   expect endings(edit eager, [30]) is [(54, :finished(attempt))]
     and first_and_last(attempt) == (15, 30)
 }
 
 test "a twitch can be part of the next attempt's lead-in" {
-  settings = Settings { ..tiny, frames_per_second: 1, hold: 2s, lead_in: 5s, shortest_attempt: 2s }
+  settings = Settings {
+    ..thumbnail,
+    frames_per_second: 1,
+    hold: 2s,
+    lead_in: 5s,
+    shortest_attempt: 2s,
+  }
+
   var practice = Mirror.new(settings)
   expect endings(edit practice, [3, 6, 7]) is [(5, :too_short), (9, :finished(attempt))]
     and first_and_last(attempt) == (1, 7)
