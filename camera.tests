@@ -1,18 +1,17 @@
-import ./mirror { Attempt, Mirror, Settings }
+import ./mirror { Mirror, Settings }
+import ./tests/helpers/answers { Answer, attempts }
 import ./tests/helpers/filming { chin, film_script }
 
 // Films the whole script with the usual settings, in which the hold is 24 frames.
-fn attempts(edit camera: Camera) -> List<Attempt> {
+fn attempts_in(take camera: Camera) -> List<Answer> {
   var practice = Mirror.new(Settings { width: camera.width, height: camera.height })
-  film_script(edit practice, edit camera).filter_map(event => {
-    if event is :finished(attempt) { attempt } else { none }
-  })
+  attempts(film_script(edit practice, edit camera))
 }
 
 test "grain alone isn't an attempt" {
   var camera = Camera.new(80, 60)
   camera.pause(60)
-  expect attempts(edit camera).is_empty()
+  expect attempts_in(camera).is_empty()
 }
 
 test "a sign is found where the script put it, and only a pause of the hold splits it" {
@@ -23,8 +22,12 @@ test "a sign is found where the script put it, and only a pause of the hold spli
   camera.pause(pause)
   camera.move_hand(at_rest, 10)
   camera.pause(24)
-  found = attempts(edit camera).map(attempt => (attempt.frame(0)?.number else -1, attempt.size()))
-  expect found == if pause == 23 { [(5, 58)] } else { [(5, 25), (39, 25)] }
+  expect attempts_in(camera)
+    == if pause == 23 {
+      [:finished(5, 20, 62)]
+    } else {
+      [:finished(5, 20, 29), :finished(39, 54, 63)]
+    }
 }
 
 test "slowing down doesn't split a sign, even with a short pause after it" {
@@ -38,7 +41,7 @@ test "slowing down doesn't split a sign, even with a short pause after it" {
   camera.move_hand(at_rest, 12)
   end = camera.frames_left()
   camera.pause(24)
-  expect attempts(edit camera).map(attempt => attempt.size()) == [end - 5]
+  expect attempts_in(camera) == [:finished(5, 20, end - 1)]
 }
 
 test "a slow hand isn't taken for a sway, at any size" {
@@ -50,8 +53,7 @@ test "a slow hand isn't taken for a sway, at any size" {
   camera.pause(10)
   camera.move_hand(at_rest, 12)
   camera.pause(24)
-  expect attempts(edit camera).map(attempt => (attempt.span.start, attempt.span.end - 1))
-    == [(5, 143)]
+  expect attempts_in(camera) == [:finished(5, 20, 143)]
 }
 
 test "a sign that's slow from start to finish is found" {
@@ -61,9 +63,9 @@ test "a sign that's slow from start to finish is found" {
   camera.pause(24)
 
   // The hand moves in frames 20 to 79. It takes two of them to change enough pixels.
-  expect attempts(edit camera) is [attempt]
-    and attempt.span.start + attempt.lead_in <= 21
-    and 79 <= attempt.span.end <= 80
+  expect attempts_in(camera) is [:finished(_, first_movement, last)]
+    and first_movement <= 21
+    and 78 <= last <= 79
 }
 
 test "moving the hand in 0 frames does nothing" {

@@ -1,6 +1,7 @@
 // A light that keeps blinking is a movement that never ends, and the app has to be able to tell.
 
-import mirror { Mirror }
+import mirror { Event, Mirror }
+import ./helpers/answers { endings }
 import ./helpers/filming { Unplugged, usual }
 import ./helpers/signs { bring_in, exported }
 
@@ -8,20 +9,17 @@ import ./helpers/signs { bring_in, exported }
 type Room {
   practice: Mirror,
   flips: List<Int>,
+  events: List<Event> = [],
 
-  // The frames that were answered with `signing`, and those after which it had moved too long.
-  signing: List<Int> = [],
+  // The frames after which it had moved too long.
   warned: List<Int> = [],
-
-  // The frame that ended each attempt, how it ended, and its first and last frames.
-  endings: List<(Int, Text, Int, Int)> = [],
 }
 
 // The light goes on or off at each of these frames.
 fn Room.new(flips: [Int]) -> Room { Room { practice: Mirror.new(usual), flips } }
 
 fn Room.film_through(edit self, last: Int) {
-  for number in (@practice.live()?.number else -1) + 1..=last {
+  for number in @events.size..=last {
     is_lit = @flips.count(flip => flip <= number) % 2 == 1
     event = @practice.record((edit pixels) => {
       pixels.fill(100)
@@ -30,13 +28,8 @@ fn Room.film_through(edit self, last: Int) {
       }
     })
 
-    if event is :signing { @signing.push(number) }
+    @events.push(event)
     if @practice.has_moved_too_long() { @warned.push(number) }
-    if event is :finished(attempt) | :too_long(attempt) {
-      ending = if event is :too_long(_) { "too long" } else { "finished" }
-      first = attempt.frame(0)?.number else panic("an attempt has a frame")
-      @endings.push((number, ending, first, first + attempt.size() - 1))
-    }
   }
 }
 
@@ -48,20 +41,21 @@ test "a blinking light is known to have gone on too long, before it stops" {
   var room = Room.new(frames(15, 300, step: 15))
   expect not room.practice.has_moved_too_long()
   room.film_through(400)
-  expect room.signing == frames(15, 323) and room.endings == [(324, "too long", 46, 300)]
+  expect frames(0, 400).filter(number => room.events[number] == :signing) == frames(15, 323)
+  expect endings(room.events) == [(324, :too_long(46, 46, 300))]
   expect room.warned == frames(255, 323)
 }
 
 test "the pause after the longest attempt doesn't make it too long" {
   var room = Room.new(frames(30, 269))
   room.film_through(400)
-  expect room.warned.is_empty() and room.endings == [(293, "finished", 15, 269)]
+  expect room.warned.is_empty() and endings(room.events) == [(293, :finished(15, 30, 269))]
 }
 
 test "one more moving frame does" {
   var room = Room.new(frames(30, 270))
   room.film_through(400)
-  expect room.warned == frames(270, 293) and room.endings == [(294, "too long", 16, 270)]
+  expect room.warned == frames(270, 293) and endings(room.events) == [(294, :too_long(16, 30, 270))]
 }
 
 test "a failed frame, an import or a new hold leaves the answer as it was" {
@@ -86,5 +80,5 @@ test "a failed frame, an import or a new hold leaves the answer as it was" {
   }
 
   room.film_through(400)
-  expect room.warned == frames(255, 323) and room.endings == [(324, "too long", 46, 300)]
+  expect room.warned == frames(255, 323) and endings(room.events) == [(324, :too_long(46, 46, 300))]
 }

@@ -1,60 +1,41 @@
-import mirror { Attempt, Event, Mirror, Settings }
+import mirror { Event, Mirror, Settings }
 import ../camera { Camera, at_rest }
+import ./helpers/answers { Answer, endings, frames_of }
 import ./helpers/filming { chin, film_script, usual }
-import ./helpers/letters { pictures, record_all, spelled, tiny }
+import ./helpers/letters { pictures, show, spelled, tiny }
 import ./helpers/signs { bring_in, exported, mum, unnamed }
 
 // Live recording needs 3 * (1 + 6) + 2 + 1 = 24 of these frames, which leaves 16 for favorites.
 const roomy = Settings { ..tiny, longest_attempt: 6s, pool_frames: 40 }
 
-fn show(edit practice: Mirror, letters: Str) -> List<Text> {
-  record_all(edit practice, spelled(letters)).map(described)
+// The answers to a movement that goes on for this many frames, and then ends.
+fn signing_then(count: Size, ending: Answer) -> List<Answer> {
+  List.filled(count, Answer.signing) + [ending]
 }
 
-fn described(event: Event) -> Text {
-  match event {
-    :waiting => "waiting"
-    :signing => "signing"
-    :finished(attempt) => frames_of(attempt)
-    :too_long(attempt) => "too long, {frames_of(attempt)}"
-    :too_short => "too short"
-  }
-}
-
-fn frames_of(attempt: Attempt) -> Text {
-  first = attempt.frame(0)?.number else panic("an attempt has a frame")
-  "{first} to {first + attempt.size() - 1}"
-}
-
-fn times(count: Size, event: Text) -> List<Text> { List.filled(count, event) }
-
-// Films a sign that's held for a second. Returns each attempt, with the frame that finished it.
-fn sign_slowly(edit camera: Camera, edit practice: Mirror) -> List<(Text, Int)> {
+// Films a sign that's held for a second.
+fn sign_slowly(edit camera: Camera, edit practice: Mirror) -> List<Event> {
   camera.pause(30)
   camera.move_hand(chin, 12)
   camera.pause(30)
   camera.move_hand(at_rest, 12)
   camera.pause(60)
-  start = (practice.live()?.number else -1) + 1
-  var found = List<(Text, Int)>()
-  for i, event in film_script(edit practice, edit camera) {
-    if event is not :waiting | :signing { found.push((described(event), start + i)) }
-  }
-
-  found
+  film_script(edit practice, edit camera)
 }
 
 test "a longer hold mends a sign that was split, and the favorite stays" {
   var camera = Camera.new(160, 120), practice = Mirror.new(usual)
-  expect sign_slowly(edit camera, edit practice) == [("15 to 41", 65), ("57 to 83", 107)]
+  split = sign_slowly(edit camera, edit practice)
+  expect endings(split) == [(65, :finished(15, 30, 41)), (107, :finished(57, 72, 83))]
   down = try practice.latest
   practice.save(down)
   practice.set_name(down, "DOWN")
   bytes = exported(practice, down)
 
   practice.set_hold(1.5s)
-  expect sign_slowly(edit camera, edit practice) == [("159 to 227", 272)]
-  expect practice.favorite_named("DOWN") == down and frames_of(down) == "57 to 83"
+  whole = sign_slowly(edit camera, edit practice)
+  expect endings(split + whole)[2..] == [(272, :finished(159, 174, 227))]
+  expect practice.favorite_named("DOWN") == down and frames_of(down) == (57, 72, 83)
   expect exported(practice, down) == bytes
 }
 
@@ -62,8 +43,8 @@ test "a longer hold applies to a pause that has begun" {
   var practice = Mirror.new(roomy)
   _ = show(edit practice, "AABB")
   practice.set_hold(4s)
-  (letters, signing, frames) = each(("BBB", 2, "1 to 2"), ("BBCCCCC", 6, "1 to 6"))
-  expect show(edit practice, letters) == times(signing, "signing") + [frames]
+  (letters, signing, last) = each(("BBB", 2, 2), ("BBCCCCC", 6, 6))
+  expect show(edit practice, letters) == signing_then(signing, :finished(1, 2, last))
 }
 
 test "a shorter hold ends nothing until the next still frame" {
@@ -72,36 +53,37 @@ test "a shorter hold ends nothing until the next still frame" {
   _ = show(edit practice, "AABBBB")
   practice.set_hold(2s)
   expect practice.latest is none
-  (letters, signing, frames) = each(("B", 0, "1 to 2"), ("CCC", 2, "1 to 6"))
-  expect show(edit practice, letters) == times(signing, "signing") + [frames]
+  (letters, signing, last) = each(("B", 0, 2), ("CCC", 2, 6))
+  expect show(edit practice, letters) == signing_then(signing, :finished(1, 2, last))
 }
 
 test "a longer hold doesn't bring back a movement that has ended" {
   var practice = Mirror.new(roomy)
-  expect show(edit practice, "AABBB")[4] == "1 to 2"
+  expect show(edit practice, "AABBB")[4] == :finished(1, 2, 2)
   latest = practice.latest
   practice.set_hold(6s)
-  expect show(edit practice, "BBBBBBBB") == times(8, "waiting") and practice.latest == latest
+  expect show(edit practice, "BBBBBBBB") == List.filled(8, Answer.waiting)
+  expect practice.latest == latest
 }
 
 test "nor does it join that movement to the next" {
   var practice = Mirror.new(roomy)
   _ = show(edit practice, "AABBB")
   practice.set_hold(6s)
-  expect show(edit practice, "CCCCCCC") == times(6, "signing") + ["4 to 5"]
+  expect show(edit practice, "CCCCCCC") == signing_then(6, :finished(4, 5, 5))
 }
 
 test "a hold of 0 or less is refused, and the old one stays" {
   var practice = Mirror.new(roomy)
   for hold in [0s, -1s] { expect practice.set_hold(hold) fails :out_of_range("hold") }
-  expect show(edit practice, "AABBB")[4] == "1 to 2"
+  expect show(edit practice, "AABBB")[4] == :finished(1, 2, 2)
 }
 
 test "a new hold is rounded up to whole frames" {
   var practice = Mirror.new(roomy)
   practice.set_hold(2001ms)
   for hold in [0s, -1s] { expect practice.set_hold(hold) fails :out_of_range("hold") }
-  expect show(edit practice, "AABBBB")[4..] == ["signing", "1 to 2"]
+  expect show(edit practice, "AABBBB")[4..] == [:signing, :finished(1, 2, 2)]
 }
 
 test "the live picture, the replay and the favorite carry on" {
@@ -131,7 +113,7 @@ test "a longer hold may take the last spare frame, but not one more" {
 
   practice.set_hold(16s)
   expect practice.room_to_save() == 0
-  expect show(edit practice, "ABABA" + "C".repeat(17)) == times(21, "signing") + ["4 to 10"]
+  expect show(edit practice, "ABABA" + "C".repeat(17)) == signing_then(21, :finished(4, 5, 10))
   expect practice.save(try practice.latest) fails :no_room(7)
   practice.set_hold(9s)
   practice.save(try practice.latest)
@@ -148,8 +130,8 @@ test "a pause that has outlasted a shorter hold keeps its room until the next fr
   _ = bring_in(edit practice, mum())
   expect bring_in(edit practice, unnamed()) fails :no_room(3)
 
-  (letter, event) = each(("C", "1 to 7"), ("A", "signing"))
-  expect show(edit practice, letter) == [event] and practice.room_to_save() == 14
+  (letter, answer) = each(("C", Answer.finished(1, 2, 7)), ("A", Answer.signing))
+  expect show(edit practice, letter) == [answer] and practice.room_to_save() == 14
 }
 
 test "imports after a shorter hold can't take the frames of the attempt that's about to end" {
@@ -161,7 +143,7 @@ test "imports after a shorter hold can't take the frames of the attempt that's a
   practice.set_hold(1s)
   while practice.room_to_save() >= 3 { _ = bring_in(edit practice, unnamed()) }
 
-  expect show(edit practice, "C") == ["51 to 57"]
+  expect show(edit practice, "C") == [:finished(51, 52, 57)]
   expect pictures(practice, try practice.latest) == spelled("BABABAC")
 }
 

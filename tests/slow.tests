@@ -3,22 +3,14 @@
 import math { tau }
 import mirror { Mirror, Settings }
 import ../camera { Camera, Point, at_rest }
+import ./helpers/answers { Answer, attempts }
 import ./helpers/filming { chin, film_script, usual }
 
 const throat = Point { x: 55, y: 58 }
 
-// Films the whole script. For each attempt, returns its first frame, its first movement and its
-// last frame.
-fn attempts(take camera: Camera, settings: Settings = usual) -> List<(Int, Int, Int)> {
-  var practice = Mirror.new(settings), found = List<(Int, Int, Int)>()
-  for event in film_script(edit practice, edit camera) {
-    if event is :finished(attempt) | :too_long(attempt) {
-      first = attempt.frame(0)?.number else panic("an attempt has a frame")
-      found.push((first, first + attempt.lead_in, first + attempt.size() - 1))
-    }
-  }
-
-  found
+fn attempts_in(take camera: Camera, settings: Settings = usual) -> List<Answer> {
+  var practice = Mirror.new(settings)
+  attempts(film_script(edit practice, edit camera))
 }
 
 // The hand goes quickly to the throat, in frames 20 to 31.
@@ -35,8 +27,9 @@ test "a pause of 14 frames doesn't split a slow sign, unless min_movement is rai
   camera.pause(14)
   camera.move_hand(at_rest, 12)
   camera.pause(24)
-  expect attempts(camera) == [(5, 20, 147)]
-  expect attempts(camera, Settings { ..usual, min_movement: 24 }) == [(5, 20, 111), (121, 136, 147)]
+  expect attempts_in(camera) == [:finished(5, 20, 147)]
+  expect attempts_in(camera, Settings { ..usual, min_movement: 24 })
+    == [:finished(5, 20, 111), :finished(121, 136, 147)]
 }
 
 test "a hand that eases there and back is one attempt" {
@@ -46,7 +39,7 @@ test "a hand that eases there and back is one attempt" {
   camera.pause(pause)
   camera.move_hand(throat, slow_frames)
   camera.pause(60)
-  expect attempts(camera) == [(5, 20, last)]
+  expect attempts_in(camera) == [:finished(5, 20, last)]
 }
 
 test "a hand that goes 9 pixels in 4s is noticed" {
@@ -54,7 +47,7 @@ test "a hand that goes 9 pixels in 4s is noticed" {
   camera.pause(30)
   camera.move_hand(Point { x: 40, y: 84 }, 120)
   camera.pause(60)
-  expect attempts(camera) == [(36, 51, 149)]
+  expect attempts_in(camera) == [:finished(36, 51, 149)]
 }
 
 // A direction, as on a clock's face.
@@ -87,7 +80,7 @@ test "a slow sign with a pause in it is one whole attempt, whichever way it goes
   camera.move_hand(if is_lowered { at_rest } else { throat }, back)
   stopped = camera.frames_left() - 1
   camera.pause(24)
-  expect attempts(camera) is [(5, 20, last)] and stopped - 2 <= last <= stopped
+  expect attempts_in(camera) is [:finished(5, 20, last)] and stopped - 2 <= last <= stopped
 }
 
 test "a slow hand is noticed from a standstill, and replayed from where it set off" (
@@ -100,7 +93,7 @@ test "a slow hand is noticed from a standstill, and replayed from where it set o
   camera.move_hand(toward(hour), frames)
   stopped = camera.frames_left() - 1
   camera.pause(24)
-  expect attempts(camera) is [(5, 20, 31), (first, _, last)]
+  expect attempts_in(camera) is [:finished(5, 20, 31), :finished(first, _, last)]
     and first <= set_off
     and stopped - 2 <= last <= stopped
 }
@@ -113,5 +106,5 @@ test "a hand that changes too few pixels adds to its pause, and a longer hold ke
   camera.move_hand(throat, 120)
   camera.pause(60)
   (hold, count) = each((800ms, 2), (1.5s, 1))
-  expect attempts(camera, Settings { ..usual, hold, longest_attempt: 10s }).size == count
+  expect attempts_in(camera, Settings { ..usual, hold, longest_attempt: 10s }).size == count
 }

@@ -1,5 +1,6 @@
-import mirror { Attempt, Event, Mirror, Settings }
+import mirror { Event, Mirror, Settings }
 import ../camera { Camera, Point, at_rest }
+import ./helpers/answers { endings, frames_of }
 import ./helpers/filming { chin, film_script, usual }
 import ./helpers/marks { contents, film, shown, small }
 
@@ -14,7 +15,7 @@ test "a twitch doesn't throw away the sign before it" {
   events = film_script(edit practice, edit camera)
 
   :finished(sign) = events[77] else panic("frame 77 should finish the sign")
-  expect first_and_last(sign) == (15, 53)
+  expect frames_of(sign) == (15, 30, 53)
   practice.save(sign)
   expect practice.latest == sign
   expect events[93..120]
@@ -23,44 +24,32 @@ test "a twitch doesn't throw away the sign before it" {
 
 const thumbnail = Settings { width: 16, height: 12 }
 
-// Films 90 frames of one shade, which flips in these frames. Returns each event that ends a
-// movement, with the number of its frame.
-fn endings(edit practice: Mirror, flips: [Int]) -> List<(Int, Event)> {
-  var found = List<(Int, Event)>()
-  for n in 0..90 {
+// Films 90 frames of one shade, which flips in these frames.
+fn film_flips(edit practice: Mirror, flips: [Int]) -> List<Event> {
+  List.filled_by(90, n => {
     shade: u8 = if flips.count(flip => flip <= n) % 2 == 0 { 100 } else { 120 }
-    event = practice.record((edit pixels) => pixels.fill(shade))
-    if event is not :waiting | :signing { found.push((n, event)) }
-  }
-
-  found
-}
-
-fn first_and_last(attempt: Attempt) -> (Int, Int) {
-  first = attempt.frame(0)?.number else panic("an attempt has a frame")
-  (first, first + attempt.size() - 1)
+    practice.record((edit pixels) => pixels.fill(shade))
+  })
 }
 
 test "a movement that's one frame short isn't an attempt" {
   var practice = Mirror.new(thumbnail)
-  expect endings(edit practice, [30, 31, 32, 33, 34]) == [(58, Event.too_short)]
+  expect endings(film_flips(edit practice, [30, 31, 32, 33, 34])) == [(58, :too_short)]
   expect practice.latest is none
 }
 
 test "one that's just long enough is, and its short pauses count" {
   var practice = Mirror.new(thumbnail)
   flips: List<Int> = each([30, 31, 32, 33, 34, 35], [30, 35])
-  expect endings(edit practice, flips) is [(59, :finished(attempt))]
-    and first_and_last(attempt) == (15, 35)
+  expect endings(film_flips(edit practice, flips)) == [(59, :finished(15, 30, 35))]
 }
 
 test "a lamp that's switched on is only an attempt if there's no shortest" {
   var practice = Mirror.new(thumbnail)
-  expect endings(edit practice, [30]) == [(54, Event.too_short)]
+  expect endings(film_flips(edit practice, [30])) == [(54, :too_short)]
 
   var eager = Mirror.new(Settings { ..thumbnail, shortest_attempt: 0s })
-  expect endings(edit eager, [30]) is [(54, :finished(attempt))]
-    and first_and_last(attempt) == (15, 30)
+  expect endings(film_flips(edit eager, [30])) == [(54, :finished(15, 30, 30))]
 }
 
 test "a twitch can be part of the next attempt's lead-in" {
@@ -73,9 +62,7 @@ test "a twitch can be part of the next attempt's lead-in" {
   }
 
   var practice = Mirror.new(settings)
-  expect endings(edit practice, [3, 6, 7]) is [(5, :too_short), (9, :finished(attempt))]
-    and first_and_last(attempt) == (1, 7)
-    and attempt.lead_in == 5
+  expect endings(film_flips(edit practice, [3, 6, 7])) == [(5, :too_short), (9, :finished(1, 6, 7))]
 }
 
 test "in a full pool, twitches leave the latest attempt, the replay and the favorites alone" {

@@ -1,6 +1,7 @@
 // Helpers that film pictures of two pixels, at one frame a second.
 
 import mirror { Attempt, Event, Mirror, Settings }
+import ./answers { Answer, answer }
 
 // Live recording needs 3 * (1 + 3) + 2 + 1 = 15 of these frames, which leaves 6 for favorites.
 pub const tiny = Settings {
@@ -25,6 +26,10 @@ pub fn spelled(letters: Str) -> List<List<u8>> { letters.bytes.map(letter => abc
 
 pub fn record_all(edit practice: Mirror, pictures: [List<u8>]) -> List<Event> {
   pictures.map(picture => practice.record((edit pixels) => pixels.copy_from(picture)))
+}
+
+pub fn show(edit practice: Mirror, letters: Str) -> List<Answer> {
+  record_all(edit practice, spelled(letters)).map(answer)
 }
 
 // An attempt's pictures, for those that are still in the pool.
