@@ -30,44 +30,6 @@ test "a sign is found where the script put it, and only a pause of the hold spli
     }
 }
 
-test "slowing down doesn't split a sign, even with a short pause after it" {
-  (width, height) = each((80, 60), (160, 120))
-  slow_frames = each(30, 60, 90)
-  var camera = Camera.new(width, height)
-  camera.pause(20)
-  camera.move_hand(Point { x: 55, y: 58 }, 12)
-  camera.move_hand(chin, slow_frames)
-  camera.pause(each(0, 10))
-  camera.move_hand(at_rest, 12)
-  end = camera.frames_left()
-  camera.pause(24)
-  expect attempts_in(camera) == [:finished(5, 20, end - 1)]
-}
-
-test "a slow hand isn't taken for a sway, at any size" {
-  (width, height) = each((80, 60), (160, 120), (320, 240))
-  var camera = Camera.new(width, height)
-  camera.pause(20)
-  camera.move_hand(Point { x: 55, y: 58 }, 12)
-  camera.move_hand(chin, 90)
-  camera.pause(10)
-  camera.move_hand(at_rest, 12)
-  camera.pause(24)
-  expect attempts_in(camera) == [:finished(5, 20, 143)]
-}
-
-test "a sign that's slow from start to finish is found" {
-  var camera = Camera.new(80, 60)
-  camera.pause(20)
-  camera.move_hand(chin, 60)
-  camera.pause(24)
-
-  // The hand moves in frames 20 to 79. It takes two of them to change enough pixels.
-  expect attempts_in(camera) is [:finished(_, first_movement, last)]
-    and first_movement <= 21
-    and 78 <= last <= 79
-}
-
 test "moving the hand in 0 frames does nothing" {
   var camera = Camera.new(80, 60)
   camera.pause(1)

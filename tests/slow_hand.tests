@@ -14,21 +14,33 @@ fn attempts_in(take camera: Camera, settings: Settings = usual) -> List<Answer> 
 }
 
 // The hand goes quickly to the throat, in frames 20 to 31.
-fn raised_hand() -> Camera {
-  var camera = Camera.new(160, 120)
+fn raised_hand(settings: Settings = usual) -> Camera {
+  var camera = Camera.new(settings.width, settings.height)
   camera.pause(20)
   camera.move_hand(throat, 12)
   camera
 }
 
-test "a pause of 14 frames doesn't split a slow sign, unless min_movement is raised" {
-  var camera = raised_hand()
-  camera.move_hand(chin, 90)
-  camera.pause(14)
+// The hand goes on slowly to the chin, pauses, and is lowered in 12 frames.
+fn eased_sign(settings: Settings, slow_frames: Size, pause: Size) -> List<Answer> {
+  var camera = raised_hand(settings)
+  camera.move_hand(chin, slow_frames)
+  camera.pause(pause)
   camera.move_hand(at_rest, 12)
   camera.pause(24)
-  expect attempts_in(camera) == [:finished(5, 20, 147)]
-  expect attempts_in(camera, Settings { ..usual, min_movement: 24 })
+  attempts_in(camera, settings)
+}
+
+test "slowing down doesn't split a sign at any size, even with a short pause after it" {
+  (width, height) = each((80, 60), (160, 120), (320, 240))
+  (slow_frames, pause) = (each(30, 60, 90), each(0, 10))
+  expect eased_sign(Settings { width, height }, slow_frames, pause)
+    == [:finished(5, 20, 43 + slow_frames + pause)]
+}
+
+test "a pause of 14 frames doesn't split a slow sign, unless min_movement is raised" {
+  expect eased_sign(usual, slow_frames: 90, pause: 14) == [:finished(5, 20, 147)]
+  expect eased_sign(Settings { ..usual, min_movement: 24 }, slow_frames: 90, pause: 14)
     == [:finished(5, 20, 111), :finished(121, 136, 147)]
 }
 
@@ -40,6 +52,19 @@ test "a hand that eases there and back is one attempt" {
   camera.move_hand(throat, slow_frames)
   camera.pause(60)
   expect attempts_in(camera) == [:finished(5, 20, last)]
+}
+
+test "a sign that's slow from start to finish is found" {
+  var camera = Camera.new(80, 60)
+  camera.pause(20)
+  camera.move_hand(chin, 60)
+  camera.pause(24)
+
+  // The hand moves in frames 20 to 79. It takes two of them to change enough pixels.
+  expect attempts_in(camera, Settings { width: 80, height: 60 })
+      is [:finished(_, first_movement, last)]
+    and first_movement <= 21
+    and 78 <= last <= 79
 }
 
 test "a hand that goes 9 pixels in 4s is noticed" {
