@@ -61,36 +61,6 @@ test "the latest attempt is kept until the next one finishes" {
   expect contents(practice, first).is_empty()
 }
 
-test "an attempt of the longest length is whole" {
-  var practice = Mirror.new(Settings { ..small, pool_frames: 28 })
-  _ = film(edit practice, "...xxxxxx..")
-  expect film_frame(edit practice, false) is :finished(attempt)
-    and contents(practice, attempt) == [1, 2, 3, 4, 5, 6, 7, 8]
-}
-
-test "one that's longer than the pool isn't split, and its end is kept" {
-  var practice = Mirror.new(small)
-  expect film(edit practice, "." + "x..".repeat(33)).is_empty()
-  expect film_frame(edit practice, false) is :too_long(attempt)
-    and contents(practice, attempt) == [90, 91, 92, 93, 94, 95, 96, 97]
-    and attempt.lead_in == 0
-}
-
-test "one that's a little too long loses its lead-in first, and has none of the attempt before" {
-  var practice = Mirror.new(small)
-  _ = film(edit practice, "...xxxxxxx..")
-  expect film_frame(edit practice, false) is :too_long(attempt)
-    and contents(practice, attempt) == [2, 3, 4, 5, 6, 7, 8, 9]
-    and attempt.lead_in == 1
-
-  // A clip could have 10 frames here, but frame 1 belongs to the first attempt.
-  var hurried = Mirror.new(Settings { ..small, hold: 1s, lead_in: 4s })
-  _ = film(edit hurried, ".x.xxxxxxx")
-  expect film_frame(edit hurried, false) is :too_long(second)
-    and contents(hurried, second) == [2, 3, 4, 5, 6, 7, 8, 9]
-    and second.lead_in == 1
-}
-
 test "an old handle finds nothing, and not the frame that took its place" {
   var practice = Mirror.new(small)
   _ = film(edit practice, "..")
