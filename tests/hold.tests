@@ -1,17 +1,11 @@
+// Changing the hold of a running mirror. hold_room.tests has the room that a hold takes.
+
 import mirror { Event, Mirror, Settings }
 import ../camera { Camera, at_rest }
-import ./helpers/answers { Answer, endings, frames_of }
+import ./helpers/answers { Answer, endings, frames_of, signing_then }
 import ./helpers/filming { chin, film_script, usual }
-import ./helpers/letters { pictures, show, spelled, tiny }
-import ./helpers/signs { bring_in, exported, mum, unnamed }
-
-// Live recording needs 3 * (1 + 6) + 2 + 1 = 24 of these frames, which leaves 16 for favorites.
-const roomy = Settings { ..tiny, longest_attempt: 6s, pool_frames: 40 }
-
-// The answers to a movement that goes on for this many frames, and then ends.
-fn signing_then(count: Size, ending: Answer) -> List<Answer> {
-  List.filled(count, Answer.signing) + [ending]
-}
+import ./helpers/letters { record_all, roomy, show, spelled, tiny }
+import ./helpers/signs { bring_in, exported, unnamed }
 
 // Films a sign that's held for a second.
 fn sign_slowly(edit camera: Camera, edit practice: Mirror) -> List<Event> {
@@ -102,86 +96,88 @@ test "the live picture, the replay and the favorite carry on" {
   expect seen == spelled("ABB")
 }
 
-test "a longer hold may take the last spare frame, but not one more" {
-  var practice = Mirror.new(roomy)
-  _ = show(edit practice, "AABBB")
-  favorite = try practice.latest
-  practice.save(favorite)
-  expect practice.set_hold(17s) fails :favorites_in_the_way(1)
-  expect practice.set_hold(Duration.from_ms(Int.max_value())) fails :pool_too_small(_)
-  expect practice.room_to_save() == 14
+// A slow change of light is measured over a whole hold, so a new hold mustn't make a sign of an old
+// picture.
 
-  practice.set_hold(16s)
-  expect practice.room_to_save() == 0
-  expect show(edit practice, "ABABA" + "C".repeat(17)) == signing_then(21, :finished(4, 5, 10))
-  expect practice.save(try practice.latest) fails :no_room(7)
-  practice.set_hold(9s)
-  practice.save(try practice.latest)
-  practice.forget(favorite)
-  practice.set_hold(11s)
+type Hold = Int where 1 <= it <= 20
+
+// How much brighter a frame is than the one before. It's within the noise, so it only adds up.
+type Brightening = Int where -10 <= it <= 10
+
+fn with_hold(hold: Hold) -> Mirror {
+  Mirror.new(Settings { ..tiny, hold: 1s * hold, pool_frames: 33 }) catch _ {
+    panic("the pool has room for a hold of 20s")
+  }
 }
 
-test "a pause that has outlasted a shorter hold keeps its room until the next frame" {
-  var practice = Mirror.new(roomy)
-  practice.set_hold(18s)
-  _ = show(edit practice, "AABABABC" + "C".repeat(14))
-  practice.set_hold(1s)
-  expect practice.room_to_save() == 3
-  _ = bring_in(edit practice, mum())
-  expect bring_in(edit practice, unnamed()) fails :no_room(3)
-
-  (letter, answer) = each(("C", Answer.finished(1, 2, 7)), ("A", Answer.signing))
-  expect show(edit practice, letter) == [answer] and practice.room_to_save() == 14
+fn film_shades(edit practice: Mirror, shades: [u8]) -> List<Event> {
+  record_all(edit practice, shades.map(shade => [shade, 0][..]))
 }
 
-test "imports after a shorter hold can't take the frames of the attempt that's about to end" {
-  var practice = Mirror.new(roomy)
-  practice.set_hold(18s)
-  _ = show(edit practice, "AABABAB" + "C".repeat(19))
-  practice.replay(try practice.latest)
-  _ = show(edit practice, "CABABAB" + "B".repeat(18) + "BABABAC" + "C".repeat(17))
-  practice.set_hold(1s)
-  while practice.room_to_save() >= 3 { _ = bring_in(edit practice, unnamed()) }
+fn is_quiet(events: [Event]) -> Bool { events.all(event => event == :waiting) }
 
-  expect show(edit practice, "C") == [:finished(51, 52, 57)]
-  expect pictures(practice, try practice.latest) == spelled("BABABAC")
-}
-
-// Live recording needs 790 of the 1800 frames, and these 37 favorites have 999.
-fn crowded() -> Mirror {
-  var camera = Camera.new(160, 120), practice = Mirror.new(usual)
-  camera.pause(20)
-  for sign in 0..37 {
-    camera.move_hand(if sign % 2 == 0 { chin } else { at_rest }, 12)
-    camera.pause(24)
-    for event in film_script(edit practice, edit camera) {
-      if event is :finished(attempt) { practice.save(attempt) }
-    }
+fn shades_after(changes: [Brightening]) -> List<u8> {
+  var shades: List<u8> = [128]
+  for change in changes {
+    shades.push(u8((change + shades[shades.size - 1]).clamp(0, 255)))
   }
 
-  expect practice.favorites.map(favorite => favorite.size()) == List.filled(37, 27)
-  practice
+  shades
 }
 
-fn answer_to(edit practice: Mirror, hold: Duration) -> Text {
-  practice.set_hold(hold) catch refusal { return "{refusal}" }
-  "accepted"
+test "light that has faded isn't taken for a sign when the hold is lengthened" {
+  var practice = with_hold(2)
+  expect is_quiet(film_shades(edit practice, [90, 87, 84, 81, 78, 75, 72, 69]))
+  practice.set_hold(each(3s, 6s, 20s))
+  expect is_quiet(film_shades(edit practice, List.filled(30, u8(69))))
 }
 
-test "a hold that only the favorites are in the way of says so" {
-  var practice = crowded()
-  expect answer_to(edit practice, 1.5s) == "that hold needs 10 frames that favorites are using"
-  expect answer_to(edit practice, 1.2s) == "that hold needs 1 frame that favorites are using"
-  expect practice.room_to_save() == 11
-  expect answer_to(edit practice, 1160ms) == "accepted"
-  practice.forget(practice.favorites[0])
-  expect answer_to(edit practice, 1.5s) == "accepted"
+test "a slow hand is judged by the new hold" {
+  var patient = with_hold(2)
+  expect is_quiet(film_shades(edit patient, [90, 87, 84, 81]))
+  patient.set_hold(6s)
+  expect film_shades(edit patient, [78, 75, 72]) == [:waiting, :waiting, :signing]
+
+  var quick = with_hold(6)
+  expect is_quiet(film_shades(edit quick, [90, 87, 84, 81]))
+  quick.set_hold(2s)
+  expect is_quiet(film_shades(edit quick, [78, 75, 72]))
 }
 
-test "one that wouldn't fit without them is refused as it is for a new mirror" {
-  var practice = crowded(), empty = Mirror.new(usual)
-  expect answer_to(edit practice, 34_460ms) == "that hold needs 999 frames that favorites are using"
-  expect practice.set_hold(34_500ms) fails :pool_too_small(1801)
-  expect empty.set_hold(34_500ms) fails :pool_too_small(1801)
-  expect Mirror.new(Settings { ..usual, hold: 34_500ms }) fails :pool_too_small(1801)
+test "a picture that stays as it is never starts a sign because of the hold" (
+  first: Hold,
+  changes: List<Brightening>,
+  holds: List<Hold>,
+) {
+  var steady = with_hold(first), changed = with_hold(first)
+  shades = shades_after(changes)
+  _ = film_shades(edit steady, shades)
+  _ = film_shades(edit changed, shades)
+  same = shades.last_items(1)
+  if not is_quiet(film_shades(edit steady, List.filled(20, same[0]))) { return }
+  for hold in holds {
+    changed.set_hold(1s * hold)
+    expect is_quiet(film_shades(edit changed, same))
+  }
+}
+
+test "only the last hold before a frame counts" (hold: Hold, frames: List<(Hold, Brightening)>) {
+  var steady = with_hold(hold), changed = with_hold(hold)
+  shades = shades_after(frames.map(frame => frame.1))
+  for at, (passing, _) in frames {
+    changed.set_hold(1s * passing)
+    changed.set_hold(1s * hold)
+    expect film_shades(edit changed, [shades[at]]) == film_shades(edit steady, [shades[at]])
+    expect changed.movement == steady.movement
+  }
+}
+
+test "a longer hold doesn't look back to frames that an import has had" {
+  var practice = with_hold(20)
+  _ = film_shades(edit practice, List.filled(40, u8(90)))
+  practice.set_hold(1s)
+  for _ in 0..6 { _ = bring_in(edit practice, unnamed()) }
+  while practice.favorites.first() is some(favorite) { practice.forget(favorite) }
+  practice.set_hold(20s)
+  expect film_shades(edit practice, [90, 94, 98, 102]) == [:waiting, :waiting, :waiting, :signing]
 }

@@ -40,3 +40,8 @@ pub fn endings(events: [Event]) -> List<(Int, Answer)> {
 
   found
 }
+
+// The answers to a movement that goes on for this many frames, and then ends.
+pub fn signing_then(count: Size, ending: Answer) -> List<Answer> {
+  List.filled(count, Answer.signing) + [ending]
+}

@@ -16,6 +16,9 @@ pub const tiny = Settings {
   min_movement: 1,
 }
 
+// Live recording needs 3 * (1 + 6) + 2 + 1 = 24 of these frames, which leaves 16 for favorites.
+pub const roomy = Settings { ..tiny, longest_attempt: 6s, pool_frames: 40 }
+
 // Its last frame finishes an attempt that has frames 1 to 3.
 pub const tiny_film: List<List<u8>> = [[10, 10], [10, 10], [50, 10], [50, 90], [50, 90], [50, 90]]
 
