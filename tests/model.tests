@@ -316,32 +316,80 @@ test "it agrees with the model" (
   _ = run(hold, lead_in, shortest % (longest + 1), longest, 2 * spare, steps)
 }
 
+// The kinds of step that a long session draws from. One that's listed twice is twice as likely.
+type Kind =
+  | sign
+  | watch
+  | replay
+  | compare
+  | stop
+  | save
+  | forget
+  | name
+  | store
+  | bring_back
+  | bring_back_renamed
+  | bring_back_damaged
+  | set_hold
+
+const practicing: List<Kind> = [
+  :sign,
+  :sign,
+  :sign,
+  :sign,
+  :watch,
+  :watch,
+  :replay,
+  :compare,
+  :stop,
+  :save,
+  :save,
+  :forget,
+]
+
+// Imports fill the favorites' room sooner, so these forget more.
+const keeping_signs: List<Kind> = [
+  :forget,
+  :name,
+  :store,
+  :bring_back,
+  :bring_back_renamed,
+  :bring_back_damaged,
+]
+
+const changing_the_hold: List<Kind> = [:set_hold, :set_hold, :set_hold, :set_hold]
+
+fn random_step(edit rng: random.Rng, kinds: [Kind]) -> Step {
+  (a, b, speed) = (Few(rng.below(10)), Few(rng.below(10)), Speed(30 + rng.below(71)))
+  match kinds[rng.below(kinds.size)] {
+    :sign => :sign(a, b)
+    :watch => :watch(a)
+    :replay => :replay(a, speed)
+    :compare => :compare(a, speed, b)
+    :stop => :stop
+    :save => :save(a)
+    :forget => :forget(a)
+    :name => :name(a, b)
+    :store => :store(a)
+    :bring_back => :bring_back(a, none, none)
+    :bring_back_renamed => :bring_back(a, b, none)
+    :bring_back_damaged =>
+      :bring_back(a, none, if b < 5 { :cut(1 + b % 4) } else { :changed(1 + b % 4) })
+    :set_hold => :set_hold(a)
+  }
+}
+
 // Generated lists are short, and seldom take the ring round while the pool is full.
 test "it agrees with the model through long sessions" {
   (seed, shortest) = (each(0..24), each(0, 3))
+  (kinds, length) = each(
+    (practicing, 400),
+    (practicing + keeping_signs, 600),
+    (practicing + keeping_signs + changing_the_hold, 1000),
+  )
 
-  // The first 12 kinds of step leave out names and imports, and the first 18 keep to one hold.
-  (kinds, length) = each((12, 400), (18, 600), (22, 1000))
   var rng = random.new(seed)
-  steps = List.filled_by(length, _ => {
-    (a, b, speed) = (Few(rng.below(10)), Few(rng.below(10)), Speed(30 + rng.below(71)))
-    match rng.below(kinds) {
-      0..=3 => Step.sign(a, b)
-      4 | 5 => Step.watch(a)
-      6 => Step.replay(a, speed)
-      7 => Step.compare(a, speed, b)
-      8 => Step.stop
-      9 | 10 => Step.save(a)
-      11 | 12 => Step.forget(a)
-      13 => Step.name(a, b)
-      14 => Step.store(a)
-      15 => Step.bring_back(a, none, none)
-      16 => Step.bring_back(a, b, none)
-      17 => Step.bring_back(a, none, if b < 5 { :cut(1 + b % 4) } else { :changed(1 + b % 4) })
-      else => Step.set_hold(a)
-    }
-  })
-
+  steps = List.filled_by(length, _ => random_step(edit rng, kinds))
   model = run(hold: 1 + seed % 4, lead_in: seed % 3 * 2, shortest, longest: 6, spare: seed, steps)
   expect model.takes.size > 40
 }
