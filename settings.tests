@@ -39,6 +39,14 @@ test "a shortest attempt that's negative, or longer than the longest, is named" 
   expect settings.plan() fails :out_of_range("shortest_attempt")
 }
 
+test "the default shortest attempt doesn't give way to a shorter longest one" {
+  brief = Settings { ..usual, longest_attempt: 199ms }
+  expect brief.plan() fails refusal
+    and "{refusal}" == "the setting shortest_attempt is out of range"
+  expect Settings { ..brief, shortest_attempt: 199ms }.plan() succeeds
+  expect Settings { ..usual, longest_attempt: 200ms }.plan() succeeds
+}
+
 test "a sway is from 0 to 8" {
   expect Settings { ..usual, sway: each(-1, 9) }.plan() fails :out_of_range("sway")
   sway = each(0, 8)

@@ -1,5 +1,7 @@
 import mirror { Attempt, Mirror }
+import ./helpers/letters { show, tiny }
 import ./helpers/marks { film, shown, small }
+import ./helpers/signs { bring_in, four_frames }
 
 // Films two attempts, and saves the first.
 fn favorite_and_attempt(edit practice: Mirror, first: Str, second: Str) -> (Attempt, Attempt) {
@@ -43,6 +45,34 @@ test "an attempt that has lost its first movement lines up by its first frame" {
   practice.replay(attempt, beside: favorite)
   expect watch(edit practice)
     == ([7, 7, 7, 8, 9, 10, 11, 12, 13, 14], [0, 1, 2, 2, 2, 2, 2, 2, 2, 2])
+}
+
+// Plays the rest of the replay, and returns the numbers of each view's two frames.
+fn view_numbers(edit practice: Mirror) -> List<(Int, Int)> {
+  var numbers = List<(Int, Int)>()
+  while practice.next_view() is some(view) {
+    favorite = view.favorite else panic("the replay is beside a favorite")
+    numbers.push((view.attempt.number, favorite.number))
+  }
+
+  numbers
+}
+
+test "a favorite can play beside itself" {
+  var practice = Mirror.new(tiny)
+  _ = show(edit practice, "AABCCC")
+  attempt = try practice.latest
+  practice.save(attempt)
+  practice.replay(attempt, beside: attempt)
+  expect view_numbers(edit practice) == [(1, 1), (2, 2), (3, 3)]
+}
+
+test "an attempt waits for an import whose lead-in is longer than this mirror's" {
+  var practice = Mirror.new(tiny)
+  favorite = bring_in(edit practice, four_frames())
+  _ = show(edit practice, "AABCCC")
+  practice.replay(try practice.latest, beside: favorite)
+  expect view_numbers(edit practice) == [(1, -4), (1, -3), (1, -2), (2, -1), (3, -1)]
 }
 
 test "only a favorite can go beside an attempt" {

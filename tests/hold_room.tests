@@ -4,8 +4,8 @@ import mirror { Mirror, Settings }
 import ../camera { Camera, at_rest }
 import ./helpers/answers { Answer, signing_then }
 import ./helpers/filming { chin, film_script, usual }
-import ./helpers/letters { pictures, roomy, show, spelled }
-import ./helpers/signs { bring_in, mum, unnamed }
+import ./helpers/letters { pictures, roomy, show, spelled, tiny }
+import ./helpers/signs { bring_in, four_frames, mum, unnamed }
 
 test "a longer hold may take the last spare frame, but not one more" {
   var practice = Mirror.new(roomy)
@@ -89,4 +89,11 @@ test "one that wouldn't fit without them is refused as it is for a new mirror" {
   expect practice.set_hold(34_500ms) fails :pool_too_small(1801)
   expect empty.set_hold(34_500ms) fails :pool_too_small(1801)
   expect Mirror.new(Settings { ..usual, hold: 34_500ms }) fails :pool_too_small(1801)
+}
+
+test "a shortfall of 1,000 frames or more has a comma, but a pool's size doesn't" {
+  var practice = Mirror.new(Settings { ..tiny, pool_frames: 1021 })
+  for _ in 0..251 { _ = bring_in(edit practice, four_frames()) }
+  expect answer_to(edit practice, 1008s) == "that hold needs 1,004 frames that favorites are using"
+  expect answer_to(edit practice, 1009s) == "live recording needs pool_frames to be at least 1022"
 }

@@ -1,5 +1,6 @@
 import mirror { Mirror, Settings }
 import ./helpers/filming { Unplugged }
+import ./helpers/letters { show, tiny }
 import ./helpers/marks { contents, film, film_frame, shown, small }
 
 test "an attempt runs from its lead-in to its last movement, across a short pause" {
@@ -80,4 +81,14 @@ test "a frame that the camera fails to finish isn't part of anything" {
 
   attempt = film(edit practice, "x...")[0]
   expect contents(practice, attempt) == [1, 2, 3, 4, 5, 6]
+}
+
+test "frames that fail before the first one leave no live picture, and take no number" {
+  var practice = Mirror.new(tiny)
+  for _ in 0..2 {
+    expect practice.record((edit _) => fail Unplugged {}) fails Unplugged {}
+  }
+
+  expect practice.live() is none
+  expect show(edit practice, "BB") == [:waiting, :waiting] and practice.live()?.number == 1
 }

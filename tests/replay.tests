@@ -1,4 +1,5 @@
 import mirror { Mirror, Settings, Speed }
+import ./helpers/letters { show, tiny }
 import ./helpers/marks { contents, film, shown, small }
 
 // Plays the rest of the replay, while the camera records this script at each tick.
@@ -40,6 +41,20 @@ test "the speed can change partway" {
   _ = practice.next_view()
   practice.set_speed(50)
   expect watch(edit practice) == [2, 2, 3, 3, 4, 4]
+}
+
+test "setting the speed does nothing before a replay, or once it's over" {
+  var practice = Mirror.new(tiny)
+  expect show(edit practice, "AABCCC")[5] == :finished(1, 2, 3)
+  practice.set_speed(25)
+  practice.stop_replay()
+  expect practice.next_view() is none
+
+  practice.replay(try practice.latest)
+  for number in 1..=3 { expect practice.next_view()?.attempt.number == number }
+  expect practice.next_view() is none
+  practice.set_speed(50)
+  expect practice.next_view() is none
 }
 
 test "in the smallest pool, a replay outlasts many of the longest attempts, which are all whole" {

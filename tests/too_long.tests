@@ -2,8 +2,9 @@
 // told while they go on.
 
 import mirror { Event, Mirror, Settings }
-import ./helpers/answers { endings }
+import ./helpers/answers { endings, frames_of }
 import ./helpers/filming { Unplugged, usual }
+import ./helpers/letters { pictures, show, spelled, tiny }
 import ./helpers/marks { contents, film, film_frame, small }
 import ./helpers/signs { bring_in, exported }
 
@@ -35,6 +36,18 @@ test "one that's a little too long loses its lead-in first, and has none of the 
   expect film_frame(edit hurried, false) is :too_long(second)
     and contents(hurried, second) == [2, 3, 4, 5, 6, 7, 8, 9]
     and second.lead_in == 1
+}
+
+test "one that's too long can be saved, exported and imported" {
+  var lesson = Mirror.new(tiny), home = Mirror.new(tiny)
+  expect show(edit lesson, "AABABABBB")[8] == :too_long(3, 3, 6)
+  attempt = try lesson.latest
+  lesson.save(attempt)
+  bytes = exported(lesson, attempt)
+  expect bytes.size == 58 and bytes[46..54] == [10, 10, 50, 10, 10, 10, 50, 10]
+
+  favorite = bring_in(edit home, bytes)
+  expect frames_of(favorite) == (-4, -4, -1) and pictures(home, favorite) == spelled("ABAB")
 }
 
 // A mirror that films a plain wall with a light in its corner, and what it has said so far.

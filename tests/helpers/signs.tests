@@ -45,3 +45,9 @@ pub fn altered(sign: [u8], at: Size, replacement: [u8]) -> List<u8> {
   bytes.put_le32(crc.crc32(0, bytes))
   bytes
 }
+
+// An unnamed sign of four frames, of which three are lead-in.
+pub fn four_frames() -> List<u8> {
+  longer = unnamed()[..46] + [10, 10] + unnamed()[46..]
+  altered(altered(longer, 29, [4]), 37, [3])
+}
