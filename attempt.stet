@@ -52,9 +52,9 @@ internal fn Attempt.imported(span: Span, lead_in: Size) -> Attempt {
 
 // Adds the lead-in to a stretch of movement. It doesn't reach back past `earliest`, and if the
 // whole is too long for a clip, it's the beginning that's left out.
-internal fn Attempt.around(movement: Span, earliest: Int, plan: Plan) -> Attempt {
-  require 0 <= earliest <= movement.start
+internal fn Attempt.around(moving: Span, earliest: Int, plan: Plan) -> Attempt {
+  require 0 <= earliest <= moving.start
 
-  start = max(earliest, max(movement.start - plan.lead_in, movement.end - plan.clip_size()))
-  Attempt { span: Span { start, end: movement.end }, lead_in: max(movement.start - start, 0) }
+  start = max(earliest, max(moving.start - plan.lead_in, moving.end - plan.clip_size()))
+  Attempt { span: Span { start, end: moving.end }, lead_in: max(moving.start - start, 0) }
 }

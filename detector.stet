@@ -1,4 +1,5 @@
-// Finds where attempts start and stop, from whether each frame moved. Frames are numbered from 0.
+// Finds where movements start and stop, from whether each frame moved. Frames are numbered from 0.
+// It's for the mirror to say which movements are long enough to be attempts.
 
 must only panic explicitly
 
@@ -9,14 +10,14 @@ pub data Span { start: Int, end: Int } where 0 <= start < end or Int.min_value()
 pub fn Span.size(self) -> Int { @end - @start }
 
 pub type Detector {
-  // How many still frames in a row end an attempt.
+  // How many still frames in a row end a movement.
   pub readonly hold: Size,
   pub readonly seen: Int = 0,
 
-  // The attempt that's under way, from its first moving frame to its latest.
-  pub readonly attempt: Span? = none,
+  // The movement that's under way, from its first moving frame to its latest.
+  pub readonly ongoing: Span? = none,
 
-  // The earliest frame that a later one may be compared with between attempts. It follows a hold
+  // The earliest frame that a later one may be compared with between movements. It follows a hold
   // behind the frames, but never goes back, so a longer hold can't bring up an old picture.
   pub readonly horizon: Int = 0,
 
@@ -26,7 +27,7 @@ pub type Detector {
 } where hold >= 1 and seen >= 0 and horizon >= 0
   claim @moved.size == @seen and @under_way.size == @seen
   claim @horizon <= max(@seen - 1, 0)
-  claim if @attempt is some(span) {
+  claim if @ongoing is some(span) {
     span.start >= 0
       and span.end <= @seen
       and @moved[span.start]
@@ -38,17 +39,17 @@ pub type Detector {
   }
 
   // No pause within it reached the hold that applied at the time.
-  claim if @attempt is some(span) {
+  claim if @ongoing is some(span) {
     every number in span.start..@seen { @under_way[number] }
   }
 
   // A movement that has ended is never seen again, whatever the hold is now.
-  claim if @attempt is none { is_still(@moved, @horizon, @seen) }
+  claim if @ongoing is none { is_still(@moved, @horizon, @seen) }
 
 pub fn Detector.new(hold: Size) -> Detector {
   require hold >= 1
 
-  claim result.hold == hold and result.seen == 0 and result.attempt is none and result.is_steady()
+  claim result.hold == hold and result.seen == 0 and result.ongoing is none and result.is_steady()
 
   Detector { hold }
 }
@@ -61,30 +62,31 @@ pub fn Detector.set_hold(edit self, hold: Size, oldest: Int) {
   @horizon = max(@horizon, oldest)
 }
 
-// The frame that the next one has to look like, for the pause to go on. It's the last that moved,
-// but never more than a hold ago, so that daylight fading over minutes isn't taken for an attempt.
+// The frame that the next one has to look like, for the pause to go on. During a movement it's the
+// last that moved, which can be more than a hold ago if the hold has just been shortened. Between
+// movements it's at most a hold ago, so that daylight fading over minutes isn't taken for one.
 pub fn Detector.still_since(self) -> Int {
-  if @attempt is some(span) { span.end - 1 } else { max(@seen - @hold, @horizon) }
+  if @ongoing is some(span) { span.end - 1 } else { max(@seen - @hold, @horizon) }
 }
 
 // How far beyond the hold the next still frame would take the pause. It's 0 unless the hold has
 // just been shortened.
 pub fn Detector.overrun(self) -> Int {
-  if @attempt is some(span) { max(@seen - span.end - (@hold - 1), 0) } else { 0 }
+  if @ongoing is some(span) { max(@seen - span.end - (@hold - 1), 0) } else { 0 }
 }
 
-// Takes the next frame, and returns the attempt that it finishes, if there is one.
+// Takes the next frame, and returns the movement that it ends, if there is one.
 pub fn Detector.observe(edit self, is_moving: Bool) -> Span? {
   claim @moved == old @moved + [is_moving] and @hold == old @hold
 
-  claim @under_way == old @under_way + [@attempt is not none]
+  claim @under_way == old @under_way + [@ongoing is not none]
 
-  // An attempt is under way from a frame that moves until it ends.
-  claim (@attempt is not none) == (is_moving or (old @attempt is not none and result is none))
+  // A movement is under way from a frame that moves until it ends.
+  claim (@ongoing is not none) == (is_moving or (old @ongoing is not none and result is none))
 
   // It ends exactly when the pause after a movement reaches the hold, or is beyond it.
   claim (result is not none)
-    == (old @attempt is not none and is_still(@moved, @seen - @hold, @seen))
+    == (old @ongoing is not none and is_still(@moved, @seen - @hold, @seen))
 
   // It ends with that movement, and none was under way before its start.
   claim if result is some(span) {
@@ -114,17 +116,13 @@ pub fn Detector.observe(edit self, is_moving: Bool) -> Span? {
   @horizon = max(@horizon, @seen - @hold)
   @moved = proof_only(@moved + [is_moving])
   if is_moving {
-    @attempt = Span { start: @attempt?.start else number, end: @seen }
+    @ongoing = Span { start: @ongoing?.start else number, end: @seen }
   }
 
-  finished = if @attempt is some(span) and @seen - span.end >= @hold {
-    @attempt.take()
-  } else {
-    none
-  }
+  ended = if @ongoing is some(span) and @seen - span.end >= @hold { @ongoing.take() } else { none }
 
-  @under_way = proof_only(@under_way + [@attempt is not none])
-  finished
+  @under_way = proof_only(@under_way + [@ongoing is not none])
+  ended
 }
 
 // Whether nothing moved from `start` up to `end`. Nothing moved before the first frame.
@@ -145,7 +143,7 @@ pub spec fn is_idle(under_way: [Bool], number: Int) -> Bool {
 
 // Whether no earlier hold has left it a longer pause or a nearer horizon than this one would.
 pub spec fn Detector.is_steady(self) -> Bool {
-  @horizon == max(@seen - @hold, 0) and if @attempt is some(span) { @seen < span.end + @hold }
+  @horizon == max(@seen - @hold, 0) and if @ongoing is some(span) { @seen < span.end + @hold }
 }
 
 // Whether a frame that moved is part of a movement that's over, and had fewer frames than

@@ -1,6 +1,6 @@
 // Each x is a frame that moved, and a digit from 1 to 9 is a new hold. Returns the start and the
-// end of each attempt that finished.
-fn attempts(frames: Str, hold: Size) -> List<(Int, Int)> {
+// end of each movement that ended.
+fn movements(frames: Str, hold: Size) -> List<(Int, Int)> {
   var detector = Detector.new(hold), found = List<(Int, Int)>()
   for frame in frames.bytes {
     if frame.to_digit(10) is some(new_hold) and new_hold >= 1 {
@@ -13,38 +13,38 @@ fn attempts(frames: Str, hold: Size) -> List<(Int, Int)> {
   found
 }
 
-test "a pause one frame short of the hold doesn't split an attempt" {
-  expect attempts(".xx..x..xx...", hold: 3) == [(1, 10)]
+test "a pause one frame short of the hold doesn't split a movement" {
+  expect movements(".xx..x..xx...", hold: 3) == [(1, 10)]
 }
 
 test "a pause as long as the hold does" {
-  expect attempts(".xx...x...", hold: 3) == [(1, 3), (6, 7)]
-  expect attempts("x.x.", hold: 1) == [(0, 1), (2, 3)]
+  expect movements(".xx...x...", hold: 3) == [(1, 3), (6, 7)]
+  expect movements("x.x.", hold: 1) == [(0, 1), (2, 3)]
 }
 
 test "nothing finishes without both a movement and a pause" {
-  expect attempts(each("", "......", "xxxxxx", "...x.."), hold: 3).is_empty()
+  expect movements(each("", "......", "xxxxxx", "...x.."), hold: 3).is_empty()
 }
 
-test "the attempts are what's left when the frames are split at the long pauses" {
+test "the movements are what's left when the frames are split at the long pauses" {
   hold = each(1..=4)
   for pattern in 0..256 {
     frames = pattern.to_radix(2, 8).replace("0", ".").replace("1", "x") + ".".repeat(hold)
     expected = frames.split_text(".".repeat(hold)).map(part => part.trim_chars("."))
-    found = attempts(frames, hold).map(((start, end)) => frames[start..end])
+    found = movements(frames, hold).map(((start, end)) => frames[start..end])
     expect found == expected.filter(part => not part.is_empty())
   }
 }
 
 test "a longer hold applies to a pause that has begun, but not to a movement that has ended" {
-  expect attempts(".x.4..x....", hold: 2) == [(1, 6)]
-  expect attempts(".x..4x....", hold: 2) == [(1, 2), (4, 5)]
+  expect movements(".x.4..x....", hold: 2) == [(1, 6)]
+  expect movements(".x..4x....", hold: 2) == [(1, 2), (4, 5)]
 }
 
 test "a pause that has outlasted a shorter hold only ends with another still frame" {
-  expect attempts(".x...2", hold: 5).is_empty()
-  expect attempts(".x...2.", hold: 5) == [(1, 2)]
-  expect attempts(".x...2x..", hold: 5) == [(1, 6)]
+  expect movements(".x...2", hold: 5).is_empty()
+  expect movements(".x...2.", hold: 5) == [(1, 2)]
+  expect movements(".x...2x..", hold: 5) == [(1, 6)]
 }
 
 test "a longer hold keeps to the frame that was to be compared with, until it's a hold ago" {

@@ -121,14 +121,14 @@ pub unique type Mirror {
 
   // No frame is kept for nothing, and the favorites stay within their room.
   claim @pool.kept <= frames_held(@latest, @playing?.attempt, @favorites)
-  claim @saved_frames == frames_in(@favorites)
+  claim @saved_frames == total_frames(@favorites)
   claim @saved_frames <= @plan.room_for_favorites() - @detector.overrun()
 
   // The ring has all that the next attempt could need.
   claim end_of(@latest) <= @pool.oldest
   claim @pool.oldest
-    <= max(end_of(@latest), (@detector.attempt?.end else @pool.recorded) - @plan.clip_size())
-  claim if @detector.attempt is some(movement) { end_of(@latest) <= movement.start }
+    <= max(end_of(@latest), (@detector.ongoing?.end else @pool.recorded) - @plan.clip_size())
+  claim if @detector.ongoing is some(moving) { end_of(@latest) <= moving.start }
 
   // The pause after the latest attempt stays in the ring, so the newest frame is always there.
   claim end_of(@latest) <= @detector.horizon and @pool.oldest <= @detector.still_since()
@@ -137,10 +137,10 @@ pub unique type Mirror {
   claim if @latest is some(attempt) { attempt.span.start >= 0 }
 
   // No attempt goes unreported: any movement since the latest was too short, or is still under way.
-  claim @has_only_twitches(end_of(@latest), @detector.attempt?.start else @detector.seen)
+  claim @has_only_twitches(end_of(@latest), @detector.ongoing?.start else @detector.seen)
 
   // Small changes don't add up unseen during a pause.
-  claim if @detector.attempt is some(movement) { @stays_put(movement.end - 1) }
+  claim if @detector.ongoing is some(moving) { @stays_put(moving.end - 1) }
 
   // Only `forget` loses a favorite, and only `set_hold` changes a setting.
   claim every pub method except [forget] {
@@ -160,7 +160,7 @@ pub unique type Mirror {
     @playing?.attempt == old @playing?.attempt and @playing?.beside == old @playing?.beside
   }
 
-  // Nothing but a new frame can end an attempt, or change which is the latest.
+  // Nothing but a new frame can end a movement, or change which attempt is the latest.
   claim every pub method except [record, set_hold] {
     @latest == old @latest and @movement == old @movement and identical(@detector, old @detector)
   }
@@ -205,11 +205,11 @@ pub fn Mirror.new(settings: Settings) -> Mirror fails BadSettings {
 // fails, its failure is passed on and nothing is recorded.
 pub fn Mirror.record<E>(edit self, capture: fn(edit [u8]) fails E) -> Event fails E {
   spec clip_size = old @plan.lead_in + old @plan.longest_attempt
-  spec was_signing = old @detector.attempt is not none
+  spec was_signing = old @detector.ongoing is not none
 
   // The last frame that moved, or between attempts the one from a hold ago, if that's in view.
-  spec since = if old @detector.attempt is some(movement) {
-    movement.end - 1
+  spec since = if old @detector.ongoing is some(moving) {
+    moving.end - 1
   } else {
     max(old @pool.recorded - old @plan.hold, old @detector.horizon)
   }
@@ -284,22 +284,22 @@ pub fn Mirror.record<E>(edit self, capture: fn(edit [u8]) fails E) -> Event fail
 
   // An attempt has all of its movement, and all the lead-in that no earlier attempt has.
   claim if succeeds and result is :finished(attempt) {
-    old @detector.attempt is some(movement)
-      and movement.end - movement.start <= @plan.longest_attempt
+    old @detector.ongoing is some(moving)
+      and moving.end - moving.start <= @plan.longest_attempt
       and @latest == attempt
-      and attempt.span.end == movement.end
-      and attempt.span.start + attempt.lead_in == movement.start
-      and attempt.lead_in == min(@plan.lead_in, movement.start - end_of(old @latest))
+      and attempt.span.end == moving.end
+      and attempt.span.start + attempt.lead_in == moving.start
+      and attempt.lead_in == min(@plan.lead_in, moving.start - end_of(old @latest))
   }
 
   // One that's too long has as much of its end as fits in a clip, and none of the attempt before.
   claim if succeeds and result is :too_long(attempt) {
-    old @detector.attempt is some(movement)
-      and movement.end - movement.start > @plan.longest_attempt
+    old @detector.ongoing is some(moving)
+      and moving.end - moving.start > @plan.longest_attempt
       and @latest == attempt
-      and attempt.span.end == movement.end
-      and attempt.span.start == max(movement.end - clip_size, end_of(old @latest))
-      and attempt.lead_in == max(movement.start - attempt.span.start, 0)
+      and attempt.span.end == moving.end
+      and attempt.span.start == max(moving.end - clip_size, end_of(old @latest))
+      and attempt.lead_in == max(moving.start - attempt.span.start, 0)
   }
 
   // Either way, only twitches are left out since the attempt before, unless the clip is full.
@@ -319,18 +319,18 @@ pub fn Mirror.record<E>(edit self, capture: fn(edit [u8]) fails E) -> Event fail
 
   @pool.record(capture)
   @movement = newest_movement(@pool, @detector.still_since(), @plan.gauge)
-  movement = @detector.observe(@movement >= @plan.min_movement) else {
-    return if @detector.attempt is none { :waiting } else { :signing }
+  ended = @detector.observe(@movement >= @plan.min_movement) else {
+    return if @detector.ongoing is none { :waiting } else { :signing }
   }
 
-  if movement.size() < @plan.shortest_attempt { return :too_short }
-  attempt = keep_attempt(edit @pool, movement, end_of(@latest), @plan)
+  if ended.size() < @plan.shortest_attempt { return :too_short }
+  attempt = keep_attempt(edit @pool, ended, end_of(@latest), @plan)
   if replace(edit @latest, attempt) is some(previous)
       and not is_held(previous, @latest, @playing, @favorites) {
     @pool.release(previous.span)
   }
 
-  if movement.size() > @plan.longest_attempt { :too_long(attempt) } else { :finished(attempt) }
+  if ended.size() > @plan.longest_attempt { :too_long(attempt) } else { :finished(attempt) }
 }
 
 // Whether the movement under way has already outlasted `longest_attempt`. The pause since its
@@ -343,7 +343,7 @@ pub fn Mirror.has_moved_too_long(self) -> Bool {
       and not is_still(@detector.moved, first + @plan.longest_attempt, @pool.recorded)
   }
 
-  @detector.attempt is some(movement) and movement.size() > @plan.longest_attempt
+  @detector.ongoing is some(moving) and moving.size() > @plan.longest_attempt
 }
 
 // Changes the hold from the next frame on, even for a pause that has begun. A longer one takes its
@@ -351,7 +351,7 @@ pub fn Mirror.has_moved_too_long(self) -> Bool {
 pub fn Mirror.set_hold(edit self, hold: Duration) fails BadSettings {
   spec frames = setup.whole_frames(hold, old @plan.frames_per_second)
   spec live_frames = 3 * (old @plan.lead_in + old @plan.longest_attempt) + frames + 1
-  spec pool_needed = live_frames + frames_in(old @favorites)
+  spec pool_needed = live_frames + total_frames(old @favorites)
 
   claim if hold <= 0s {
     fails :out_of_range(name) and name == "hold"
@@ -368,7 +368,7 @@ pub fn Mirror.set_hold(edit self, hold: Duration) fails BadSettings {
 
   // It isn't time or movement, and ends nothing.
   claim @latest == old @latest and @movement == old @movement
-  claim @detector.attempt == old @detector.attempt and @detector.moved == old @detector.moved
+  claim @detector.ongoing == old @detector.ongoing and @detector.moved == old @detector.moved
   claim @detector.under_way == old @detector.under_way
   claim identical(@pool, old @pool) and identical(@playing, old @playing)
 
@@ -475,7 +475,7 @@ pub fn Mirror.stop_replay(edit self) {
 // Keeps an attempt until it's forgotten. Saving it a second time does nothing.
 pub fn Mirror.save(edit self, attempt: Attempt) fails Refusal {
   spec is_new = not (old @favorites).has(attempt)
-  spec frames_left = old @plan.pool_frames - frames_in(old @favorites) - attempt.size()
+  spec frames_left = old @plan.pool_frames - total_frames(old @favorites) - attempt.size()
   spec frames_needed = (old self).frames_needed()
 
   claim fails == (not (old self).is_kept(attempt) or (is_new and frames_left < frames_needed))
@@ -495,7 +495,7 @@ pub fn Mirror.save(edit self, attempt: Attempt) fails Refusal {
 
 // How many more frames can be saved.
 pub fn Mirror.room_to_save(self) -> Int {
-  claim result >= 0 and result == @plan.pool_frames - frames_in(@favorites) - @frames_needed()
+  claim result >= 0 and result == @plan.pool_frames - total_frames(@favorites) - @frames_needed()
 
   @plan.room_for_favorites() - @detector.overrun() - @saved_frames
 }
@@ -716,11 +716,11 @@ fn Mirror.set_replay(edit self, replay: Replay?) {
   }
 }
 
-fn keep_attempt(edit pool: Pool, movement: Span, earliest: Int, plan: setup.Plan) -> Attempt {
-  proved require 0 <= earliest <= movement.start and movement.end <= pool.recorded
-  proved require pool.oldest <= max(earliest, movement.end - plan.clip_size())
+fn keep_attempt(edit pool: Pool, moving: Span, earliest: Int, plan: setup.Plan) -> Attempt {
+  proved require 0 <= earliest <= moving.start and moving.end <= pool.recorded
+  proved require pool.oldest <= max(earliest, moving.end - plan.clip_size())
 
-  attempt = Attempt.around(movement, earliest, plan)
+  attempt = Attempt.around(moving, earliest, plan)
   pool.keep(attempt.span)
   attempt
 }
@@ -816,7 +816,7 @@ spec fn Mirror.frames_needed(self) -> Int {
 
 // How many frames the movement that's under way has paused for.
 spec fn Mirror.pause(self) -> Int {
-  if @detector.attempt is some(movement) { @pool.recorded - movement.end } else { 0 }
+  if @detector.ongoing is some(moving) { @pool.recorded - moving.end } else { 0 }
 }
 
 // How many pixels differ between two frames. The first frame has nothing to differ from.
@@ -871,7 +871,7 @@ internal spec fn Mirror.sign(self, attempt: Attempt, name: Str) -> Sign {
 
 // How many frames the kept attempts have, counting each attempt once.
 spec fn frames_held(latest: Attempt?, replayed: Attempt?, favorites: [Attempt]) -> Int {
-  frames_in(favorites)
+  total_frames(favorites)
     + unsaved_size(latest, favorites)
     + if replayed == latest { 0 } else { unsaved_size(replayed, favorites) }
 }
@@ -884,6 +884,6 @@ spec fn unsaved_size(attempt: Attempt?, favorites: [Attempt]) -> Int {
   }
 }
 
-internal spec fn frames_in(attempts: [Attempt]) -> Int {
+internal spec fn total_frames(attempts: [Attempt]) -> Int {
   attempts.sum(attempt => attempt.span.end - attempt.span.start)
 }

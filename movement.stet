@@ -1,5 +1,5 @@
-// Measures the movement between two frames. It's the only code here that reads pixels, and it
-// takes nearly all of the time.
+// Measures the movement between two frames. It takes nearly all of recording's time. The only other
+// code that reads pixels is the checksum of a stored sign, in stored.stet.
 
 must only panic explicitly
 

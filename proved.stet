@@ -2,7 +2,7 @@
 
 import ./detector { Span }
 import ./mirror {
-  Attempt, BadSettings, Event, Mirror, Refusal, Speed, View, frames_in, read_frames,
+  Attempt, BadSettings, Event, Mirror, Refusal, Speed, View, total_frames, read_frames,
 }
 import ./pool { Pool }
 import ./replay { Replay, first_movement, position, replay_length, shows_step }
@@ -148,9 +148,9 @@ pub proof fn handles_show_the_attempt(practice: Mirror, attempt: Attempt, index:
 pub fn make_room_for(edit practice: Mirror, hold: Duration, unwanted: [Attempt]) -> (Int, Bool)? {
   // The favorites have that many frames. Forgetting that many is enough, and fewer isn't.
   claim if result is some((short, is_accepted)) {
-    1 <= short <= frames_in(old practice.favorites)
+    1 <= short <= total_frames(old practice.favorites)
       and is_accepted
-        == (frames_in(old practice.favorites) - frames_in(practice.favorites) >= short)
+        == (total_frames(old practice.favorites) - total_frames(practice.favorites) >= short)
   }
 
   some(:favorites_in_the_way(short)) = refusal_of(edit practice, hold) else return none

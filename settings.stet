@@ -93,9 +93,9 @@ internal fn Settings.plan(self) -> Plan fails BadSettings {
   if not 1 <= @min_movement <= frame_size { fail :out_of_range("min_movement") }
 
   sway = Sway.of(@sway else min(@width / 160, max_sway)) else fail :out_of_range("sway")
-  hold = frames_in(@hold, @frames_per_second)
-  lead_in = frames_in(@lead_in, @frames_per_second)
-  longest_attempt = frames_in(@longest_attempt, @frames_per_second)
+  hold = to_frames(@hold, @frames_per_second)
+  lead_in = to_frames(@lead_in, @frames_per_second)
+  longest_attempt = to_frames(@longest_attempt, @frames_per_second)
   needed = live_frames(lead_in + longest_attempt, hold)
   if @pool_frames < needed { fail :pool_too_small(needed) }
   if Size.of(i128(frame_size) * @pool_frames) is none { fail :pool_too_large }
@@ -107,7 +107,7 @@ internal fn Settings.plan(self) -> Plan fails BadSettings {
     hold: Size(hold),
     lead_in: Size(lead_in),
     longest_attempt: Size(longest_attempt),
-    shortest_attempt: Size(frames_in(@shortest_attempt, @frames_per_second)),
+    shortest_attempt: Size(to_frames(@shortest_attempt, @frames_per_second)),
     gauge: Gauge { width: @width, height: @height, noise: @noise, sway },
     min_movement: @min_movement,
   }
@@ -116,7 +116,7 @@ internal fn Settings.plan(self) -> Plan fails BadSettings {
 // The same plan with another hold, unless the pool has no room for it beside the saved frames.
 internal fn Plan.with_hold(self, time: Duration, saved_frames: Size) -> Plan fails BadSettings {
   if time <= 0s { fail :out_of_range("hold") }
-  hold = frames_in(time, @frames_per_second)
+  hold = to_frames(time, @frames_per_second)
   needed = live_frames(@clip_size(), hold)
   if @pool_frames < needed { fail :pool_too_small(needed) }
   room = Size(@pool_frames - needed)
@@ -136,7 +136,7 @@ internal fn Plan.room_for_favorites(self) -> Size {
 // and the slot that the camera is writing to.
 inline fn live_frames(clip_size: i128, hold: i128) -> i128 { 3 * clip_size + hold + 1 }
 
-inline fn frames_in(time: Duration, frames_per_second: Int) -> i128 {
+inline fn to_frames(time: Duration, frames_per_second: Int) -> i128 {
   (i128(time.micros()) * frames_per_second + 999_999).floor_div(1_000_000)
 }
 
