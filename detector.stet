@@ -1,5 +1,6 @@
 // Finds where movements start and stop, from whether each frame moved. Frames are numbered from 0.
-// It's for the mirror to say which movements are long enough to be attempts.
+// It's for the mirror to say which movements are long enough to be attempts. The mirror also keeps
+// the hold, which is how many still frames in a row end a movement, and may change it at any time.
 
 must only panic explicitly
 
@@ -10,8 +11,6 @@ pub data Span { start: Int, end: Int } where 0 <= start < end or Int.min_value()
 pub fn Span.size(self) -> Int { @end - @start }
 
 pub type Detector {
-  // How many still frames in a row end a movement.
-  pub readonly hold: Size,
   pub readonly seen: Int = 0,
 
   // The movement that's under way, from its first moving frame to its latest.
@@ -24,7 +23,7 @@ pub type Detector {
   // Whether each frame so far moved, and whether a movement was under way after it.
   pub readonly moved: ProofOnly<List<Bool>> = proof_only([]),
   pub readonly under_way: ProofOnly<List<Bool>> = proof_only([]),
-} where hold >= 1 and seen >= 0 and horizon >= 0
+} where seen >= 0 and horizon >= 0
   claim @moved.size == @seen and @under_way.size == @seen
   claim @horizon <= max(@seen - 1, 0)
   claim if @ongoing is some(span) {
@@ -46,51 +45,47 @@ pub type Detector {
   // A movement that has ended is never seen again, whatever the hold is now.
   claim if @ongoing is none { is_still(@moved, @horizon, @seen) }
 
-pub fn Detector.new(hold: Size) -> Detector {
-  require hold >= 1
+pub fn Detector.new() -> Detector {
+  claim result.seen == 0 and result.ongoing is none and result.horizon == 0
 
-  claim result.hold == hold and result.seen == 0 and result.ongoing is none and result.is_steady()
-
-  Detector { hold }
+  Detector {}
 }
 
-// Has a new hold apply from the next frame. No frame before `oldest` can be compared with any more.
-pub fn Detector.set_hold(edit self, hold: Size, oldest: Int) {
-  proved require hold >= 1 and oldest <= @still_since()
+// No frame before `oldest` is compared with any more, however long the hold becomes.
+pub fn Detector.raise_horizon(edit self, oldest: Int) {
+  proved require oldest <= max(@seen - 1, 0)
 
-  @hold = hold
   @horizon = max(@horizon, oldest)
 }
 
 // The frame that the next one has to look like, for the pause to go on. During a movement it's the
 // last that moved, which can be more than a hold ago if the hold has just been shortened. Between
 // movements it's at most a hold ago, so that daylight fading over minutes isn't taken for one.
-pub fn Detector.still_since(self) -> Int {
-  if @ongoing is some(span) { span.end - 1 } else { max(@seen - @hold, @horizon) }
+pub fn Detector.still_since(self, hold: Size) -> Int {
+  if @ongoing is some(span) { span.end - 1 } else { max(@seen - hold, @horizon) }
 }
 
-// How far beyond the hold the next still frame would take the pause. It's 0 unless the hold has
-// just been shortened.
-pub fn Detector.overrun(self) -> Int {
-  if @ongoing is some(span) { max(@seen - span.end - (@hold - 1), 0) } else { 0 }
+// How many frames the movement that's under way has paused for, or 0 if there's none.
+pub fn Detector.pause(self) -> Int {
+  if @ongoing is some(span) { @seen - span.end } else { 0 }
 }
 
 // Takes the next frame, and returns the movement that it ends, if there is one.
-pub fn Detector.observe(edit self, is_moving: Bool) -> Span? {
-  claim @moved == old @moved + [is_moving] and @hold == old @hold
+pub fn Detector.observe(edit self, is_moving: Bool, hold: Size) -> Span? {
+  proved require hold >= 1
 
+  claim @moved == old @moved + [is_moving]
   claim @under_way == old @under_way + [@ongoing is not none]
 
   // A movement is under way from a frame that moves until it ends.
   claim (@ongoing is not none) == (is_moving or (old @ongoing is not none and result is none))
 
   // It ends exactly when the pause after a movement reaches the hold, or is beyond it.
-  claim (result is not none)
-    == (old @ongoing is not none and is_still(@moved, @seen - @hold, @seen))
+  claim (result is not none) == (old @ongoing is not none and is_still(@moved, @seen - hold, @seen))
 
   // It ends with that movement, and none was under way before its start.
   claim if result is some(span) {
-    span.end <= @seen - @hold
+    span.end <= @seen - hold
       and is_still(@moved, span.end, @seen)
       and @moved[span.start]
       and is_idle(@under_way, span.start)
@@ -113,13 +108,13 @@ pub fn Detector.observe(edit self, is_moving: Bool) -> Span? {
 
   number = @seen
   @seen += 1
-  @horizon = max(@horizon, @seen - @hold)
+  @horizon = max(@horizon, @seen - hold)
   @moved = proof_only(@moved + [is_moving])
   if is_moving {
     @ongoing = Span { start: @ongoing?.start else number, end: @seen }
   }
 
-  ended = if @ongoing is some(span) and @seen - span.end >= @hold { @ongoing.take() } else { none }
+  ended = if @ongoing is some(span) and @seen - span.end >= hold { @ongoing.take() } else { none }
 
   @under_way = proof_only(@under_way + [@ongoing is not none])
   ended
@@ -142,8 +137,8 @@ pub spec fn is_idle(under_way: [Bool], number: Int) -> Bool {
 }
 
 // Whether no earlier hold has left it a longer pause or a nearer horizon than this one would.
-pub spec fn Detector.is_steady(self) -> Bool {
-  @horizon == max(@seen - @hold, 0) and if @ongoing is some(span) { @seen < span.end + @hold }
+pub spec fn Detector.is_steady(self, hold: Size) -> Bool {
+  @horizon == max(@seen - hold, 0) and if @ongoing is some(span) { @seen < span.end + hold }
 }
 
 // Whether a frame that moved is part of a movement that's over, and had fewer frames than

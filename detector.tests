@@ -1,11 +1,11 @@
 // Each x is a frame that moved, and a digit from 1 to 9 is a new hold. Returns the start and the
 // end of each movement that ended.
 fn movements(frames: Str, hold: Size) -> List<(Int, Int)> {
-  var detector = Detector.new(hold), found = List<(Int, Int)>()
+  var detector = Detector.new(), current_hold = hold, found = List<(Int, Int)>()
   for frame in frames.bytes {
     if frame.to_digit(10) is some(new_hold) and new_hold >= 1 {
-      detector.set_hold(new_hold, oldest: 0)
-    } else if detector.observe(frame == 'x') is some(span) {
+      current_hold = new_hold
+    } else if detector.observe(frame == 'x', current_hold) is some(span) {
       found.push((span.start, span.end))
     }
   }
@@ -48,12 +48,11 @@ test "a pause that has outlasted a shorter hold only ends with another still fra
 }
 
 test "a longer hold keeps to the frame that was to be compared with, until it's a hold ago" {
-  var detector = Detector.new(2), compared = List<Int>()
-  for _ in 0..10 { _ = detector.observe(false) }
-  detector.set_hold(4, oldest: 0)
+  var detector = Detector.new(), compared = List<Int>()
+  for _ in 0..10 { _ = detector.observe(false, hold: 2) }
   for _ in 0..5 {
-    compared.push(detector.still_since())
-    _ = detector.observe(false)
+    compared.push(detector.still_since(hold: 4))
+    _ = detector.observe(false, hold: 4)
   }
 
   expect compared == [8, 8, 8, 9, 10]

@@ -90,7 +90,7 @@ pub unique type Mirror {
   names: Names = Names.new(),
 }
   claim @pool.capacity() == @plan.pool_frames and @pool.frame_size == @plan.frame_size
-  claim @detector.hold == @plan.hold and @detector.seen == @pool.recorded
+  claim @detector.seen == @pool.recorded
 
   // Every frame of a kept attempt is out of the camera's reach, and belongs to no other attempt.
   claim every attempt: Attempt {
@@ -122,7 +122,7 @@ pub unique type Mirror {
   // No frame is kept for nothing, and the favorites stay within their room.
   claim @pool.kept <= frames_held(@latest, @playing?.attempt, @favorites)
   claim @saved_frames == total_frames(@favorites)
-  claim @saved_frames <= @plan.room_for_favorites() - @detector.overrun()
+  claim @saved_frames + @frames_needed() <= @plan.pool_frames
 
   // The ring has all that the next attempt could need.
   claim end_of(@latest) <= @pool.oldest
@@ -131,7 +131,7 @@ pub unique type Mirror {
   claim if @detector.ongoing is some(moving) { end_of(@latest) <= moving.start }
 
   // The pause after the latest attempt stays in the ring, so the newest frame is always there.
-  claim end_of(@latest) <= @detector.horizon and @pool.oldest <= @detector.still_since()
+  claim end_of(@latest) <= @detector.horizon and @pool.oldest <= @detector.still_since(@plan.hold)
 
   // An import is never the latest attempt.
   claim if @latest is some(attempt) { attempt.span.start >= 0 }
@@ -191,14 +191,10 @@ pub fn Mirror.new(settings: Settings) -> Mirror fails BadSettings {
   claim succeeds == settings.are_usable()
   claim if succeeds { result.plan.follows(settings) }
   claim if succeeds { result.pool.recorded == 0 and result.favorites.is_empty() }
-  claim if succeeds { result.detector.is_steady() }
+  claim if succeeds { result.detector.is_steady(result.plan.hold) }
 
   plan = settings.plan()
-  Mirror {
-    plan,
-    pool: Pool.new(plan.pool_frames, plan.frame_size),
-    detector: Detector.new(plan.hold),
-  }
+  Mirror { plan, pool: Pool.new(plan.pool_frames, plan.frame_size), detector: Detector.new() }
 }
 
 // Records one frame. `capture` is lent a buffer from the pool, and has to write all of it. If that
@@ -271,9 +267,9 @@ pub fn Mirror.record<E>(edit self, capture: fn(edit [u8]) fails E) -> Event fail
   }
 
   // So while the hold stays as it is, the answer only depends on which of the last frames moved.
-  claim if succeeds and (old @detector).is_steady() {
+  claim if succeeds and (old @detector).is_steady(@plan.hold) {
     pause_start = @pool.recorded - @plan.hold
-    @detector.is_steady()
+    @detector.is_steady(@plan.hold)
       and (result is :finished(_) | :too_long(_) | :too_short)
         == ends_with_hold(@detector.moved, @plan.hold)
       and (result is :signing) == (not is_still(@detector.moved, pause_start, @pool.recorded))
@@ -318,8 +314,8 @@ pub fn Mirror.record<E>(edit self, capture: fn(edit [u8]) fails E) -> Event fail
   claim if succeeds and result is :too_long(_) { (old self).has_moved_too_long() }
 
   @pool.record(capture)
-  @movement = newest_movement(@pool, @detector.still_since(), @plan.gauge)
-  ended = @detector.observe(@movement >= @plan.min_movement) else {
+  @movement = newest_movement(@pool, @detector.still_since(@plan.hold), @plan.gauge)
+  ended = @detector.observe(@movement >= @plan.min_movement, @plan.hold) else {
     return if @detector.ongoing is none { :waiting } else { :signing }
   }
 
@@ -375,10 +371,14 @@ pub fn Mirror.set_hold(edit self, hold: Duration) fails BadSettings {
   // It brings no older picture into view, and only gives up those that have left the pool.
   claim old @detector.horizon <= @detector.horizon <= max(old @detector.horizon, @pool.oldest)
 
-  plan = @plan.with_hold(hold, @saved_frames)
+  plan = @plan.with_hold(hold)
+  room = plan.room_to_save(@detector.pause(), @saved_frames)
+  if room < 0 { fail :favorites_in_the_way(-room) }
   if plan.hold == @plan.hold { return }
   @plan = plan
-  @detector.set_hold(plan.hold, @pool.oldest)
+
+  // A longer hold could otherwise look back to frames that an import has taken from the pool.
+  @detector.raise_horizon(@pool.oldest)
 }
 
 // The newest frame, for a live picture.
@@ -497,7 +497,7 @@ pub fn Mirror.save(edit self, attempt: Attempt) fails Refusal {
 pub fn Mirror.room_to_save(self) -> Int {
   claim result >= 0 and result == @plan.pool_frames - total_frames(@favorites) - @frames_needed()
 
-  @plan.room_for_favorites() - @detector.overrun() - @saved_frames
+  @plan.room_to_save(@detector.pause(), @saved_frames)
 }
 
 // Gives a favorite's room back, and frees its name. If it's the latest attempt, or is being

@@ -82,7 +82,7 @@ internal fn Settings.plan(self) -> Plan fails BadSettings {
   if @width < 1 { fail :out_of_range("width") }
   if @height < 1 { fail :out_of_range("height") }
   if @frames_per_second < 1 { fail :out_of_range("frames_per_second") }
-  if @hold <= 0s { fail :out_of_range("hold") }
+  hold = hold_frames(@hold, @frames_per_second)
   if @lead_in < 0s { fail :out_of_range("lead_in") }
   if @longest_attempt <= 0s { fail :out_of_range("longest_attempt") }
   if not 0s <= @shortest_attempt <= @longest_attempt { fail :out_of_range("shortest_attempt") }
@@ -93,11 +93,9 @@ internal fn Settings.plan(self) -> Plan fails BadSettings {
   if not 1 <= @min_movement <= frame_size { fail :out_of_range("min_movement") }
 
   sway = Sway.of(@sway else min(@width / 160, max_sway)) else fail :out_of_range("sway")
-  hold = to_frames(@hold, @frames_per_second)
   lead_in = to_frames(@lead_in, @frames_per_second)
   longest_attempt = to_frames(@longest_attempt, @frames_per_second)
-  needed = live_frames(lead_in + longest_attempt, hold)
-  if @pool_frames < needed { fail :pool_too_small(needed) }
+  check_pool(@pool_frames, lead_in + longest_attempt, hold)
   if Size.of(i128(frame_size) * @pool_frames) is none { fail :pool_too_large }
 
   Plan {
@@ -113,28 +111,38 @@ internal fn Settings.plan(self) -> Plan fails BadSettings {
   }
 }
 
-// The same plan with another hold, unless the pool has no room for it beside the saved frames.
-internal fn Plan.with_hold(self, time: Duration, saved_frames: Size) -> Plan fails BadSettings {
-  if time <= 0s { fail :out_of_range("hold") }
-  hold = to_frames(time, @frames_per_second)
-  needed = live_frames(@clip_size(), hold)
-  if @pool_frames < needed { fail :pool_too_small(needed) }
-  room = Size(@pool_frames - needed)
-  if saved_frames > room { fail :favorites_in_the_way(saved_frames - room) }
+// The same plan with another hold, which is checked as it is for a new mirror.
+internal fn Plan.with_hold(self, time: Duration) -> Plan fails BadSettings {
+  hold = hold_frames(time, @frames_per_second)
+  check_pool(@pool_frames, @clip_size(), hold)
   Plan { ..self, hold: Size(hold) }
 }
 
 // The most frames that an attempt can have, with its lead-in.
 internal fn Plan.clip_size(self) -> Size { @lead_in + @longest_attempt }
 
-internal fn Plan.room_for_favorites(self) -> Size {
-  Size(@pool_frames - live_frames(@clip_size(), @hold))
+// How many more frames the favorites can have. It's negative if they already have too many.
+internal fn Plan.room_to_save(self, pause_so_far: Size, saved_frames: Size) -> Int {
+  // Only a still frame ends a pause, even one that has outlasted a hold that was just shortened.
+  closing_pause = max(@hold, pause_so_far + 1)
+  Int(@pool_frames - live_frames(@clip_size(), closing_pause)) - saved_frames
+}
+
+inline fn hold_frames(hold: Duration, frames_per_second: Int) -> i128 fails BadSettings {
+  if hold <= 0s { fail :out_of_range("hold") }
+  to_frames(hold, frames_per_second)
+}
+
+// Refuses a pool that's too small for live recording, even with no favorites.
+inline fn check_pool(pool_frames: Int, clip_size: i128, hold: i128) fails BadSettings {
+  needed = live_frames(clip_size, hold)
+  if pool_frames < needed { fail :pool_too_small(needed) }
 }
 
 // Live recording needs room for three clips: the one that's being signed, the latest one, and an
 // earlier one that's still being replayed. It also needs the pause that ends the first of those,
 // and the slot that the camera is writing to.
-inline fn live_frames(clip_size: i128, hold: i128) -> i128 { 3 * clip_size + hold + 1 }
+inline fn live_frames(clip_size: i128, pause: i128) -> i128 { 3 * clip_size + pause + 1 }
 
 inline fn to_frames(time: Duration, frames_per_second: Int) -> i128 {
   (i128(time.micros()) * frames_per_second + 999_999).floor_div(1_000_000)
