@@ -5,6 +5,8 @@ pub module
 
 must only panic explicitly
 
+part mirror/exporting, mirror/importing
+
 import ./attempt as handles
 import ./detector { Detector, Span, ends_with_hold, is_still }
 import ./movement { Gauge, changed_pixels, changes, strays_are_changes }
@@ -554,143 +556,6 @@ pub fn Mirror.favorite_named(self, name: Str) -> Attempt? {
   @names.find(name)
 }
 
-// Hands `write` a kept attempt's stored form, in pieces. Each frame is a piece, which is lent from
-// the pool. If `write` fails, its failure is passed on.
-pub fn Mirror.export_sign<E>(self, attempt: Attempt, write: fn([u8]) fails E) fails Refusal | E {
-  // Nothing is written for an attempt that isn't kept.
-  claim if not @is_kept(attempt) { fails :not_kept and Writer.put never called } except [write]
-  claim if succeeds {
-    any Writer.put_checksum(writer, _) returned _ {
-      @sign(attempt, @name_of(attempt) else "").is_stored_as(writer.bytes)
-    }
-  }
-
-  if not @is_kept(attempt) { fail :not_kept }
-  name = @name_of(attempt) else ""
-  header = Header {
-    width: u64(@plan.gauge.width),
-    height: u64(@plan.gauge.height),
-    frames_per_second: u64(@plan.frames_per_second),
-    frames: u64(attempt.size()),
-    lead_in: u64(attempt.lead_in),
-    name_size: u8(name.size),
-  }
-
-  var writer = Writer.new()
-  writer.put(header.bytes(), write)
-  if not name.is_empty() { writer.put(name, write) }
-  spec before = writer.bytes
-  for number in attempt.span.start..attempt.span.end {
-    invariant writer.bytes == before + joined(@pool.pictures(attempt.span.start, number))
-
-    pixels = @pool.pixels(number) else panic("a kept attempt is in the pool")
-    writer.put(pixels, write)
-    proof one_more_picture(@pool, attempt.span.start, number)
-  }
-
-  writer.put_checksum(write)
-
-  // As in `import_sign`, this keeps the proof quick for each app's writer.
-  proof parts_add_up(@sign(attempt, name), header, header.bytes(), writer.bytes)
-}
-
-// Adds a stored sign as the last favorite, under `name` if that's given. `read` is lent a buffer
-// for each piece, which for a frame is in the pool. It has to fill it with the next bytes and
-// return true, or return false if there aren't that many. If it fails, its failure is passed on.
-pub fn Mirror.import_sign<E>(
-  edit self,
-  read: fn(edit [u8]) -> Bool fails E,
-  name: Str? = none,
-) -> Attempt fails Refusal | E {
-  // No frame is copied. Pixels are only seen by `read_frames`, which has nowhere to keep them.
-  claim never uses Slot.lend except [read]
-  claim never uses Slot.fill except [read, read_frames]
-
-  // It isn't time, and the replay stays where it was.
-  claim @pool.recorded == old @pool.recorded and identical(@playing, old @playing)
-
-  // The only frames that leave the pool aren't kept, and are too old for any later attempt.
-  claim every frame: Frame {
-    if (old self).pixels(frame) is not none and @pixels(frame) is none {
-      end_of(@latest) <= frame.number < @pool.recorded - @plan.clip_size() - @plan.hold
-    }
-  }
-
-  // One that's refused or fails leaves no favorite, name or frame behind.
-  claim if fails {
-    @favorites == old @favorites and identical(@names, old @names) and every frame: Frame {
-      @pixels(frame) is none or (old self).pixels(frame) is not none
-    }
-  }
-
-  // Otherwise there's one more favorite, whose frames have numbers that no handle has had.
-  claim if succeeds {
-    @favorites == old @favorites + [result] and result.span.end <= old @pool.lowest
-  }
-
-  claim if succeeds {
-    every other: Attempt {
-      other == result or @name_of(other) == (old self).name_of(other)
-    }
-  }
-
-  claim if succeeds and name is some(given) { @name_of(result) == given }
-
-  // It's the sign that was stored, and nothing past its end was read.
-  claim if succeeds {
-    any Reader.ends_with_checksum(reader, _) returned true {
-      any Reader.name(_, _, _) returned some(stored_name) {
-        @sign(result, stored_name).is_stored_as(reader.bytes)
-          and (name is not none or (@name_of(result) else "") == stored_name)
-      }
-    }
-  }
-
-  var reader = Reader.new()
-  header = reader.header(read) else fail :damaged
-  spec start = reader.bytes
-  stored_name = reader.name(header, read) else fail :damaged
-  size = @size_to_import(header)
-  new_name: Name? = if name is none and stored_name.is_empty() {
-    none
-  } else {
-    @free_name(name else stored_name)
-  }
-
-  @check_room(size)
-  span = @pool.make_spare(size)
-
-  // Live recording's room is left in the ring, so only older frames have gone.
-  prove @pool.oldest <= max(old @pool.oldest, @pool.recorded - @plan.clip_size() - @plan.hold)
-  read_frames(edit @pool, span, edit reader, read)
-  if not reader.ends_with_checksum(read) { fail :damaged }
-
-  spec pictures = @pool.spare_pictures(size)
-  @pool.keep_spare(span)
-  favorite = Attempt.imported(span, Size(header.lead_in))
-  @favorites.push(favorite)
-  @saved_frames += size
-  if new_name is some(given) { @names.put(favorite, given) }
-
-  // The favorite is made of the parts that were read. Each app's reader is proved anew, and these
-  // steps keep that quick.
-  prove @pool.pictures(span.start, span.end) == pictures
-  proof parts_add_up(@sign(favorite, stored_name), header, start, reader.bytes)
-  favorite
-}
-
-// How many frames a stored sign has. It's refused unless this mirror could have recorded them.
-fn Mirror.size_to_import(self, header: Header) -> Size fails Refusal {
-  if header.width != u64(@plan.gauge.width)
-      or header.height != u64(@plan.gauge.height)
-      or header.frames_per_second != u64(@plan.frames_per_second) {
-    fail :mismatched
-  }
-
-  if header.frames > u64(@plan.clip_size()) { fail :too_long }
-  Size(header.frames)
-}
-
 // Refuses a new favorite that would take live recording's room.
 fn Mirror.check_room(self, frames: Int) fails Refusal {
   room = @room_to_save()
@@ -723,39 +588,6 @@ fn keep_attempt(edit pool: Pool, moving: Span, earliest: Int, plan: setup.Plan) 
   attempt = Attempt.around(moving, earliest, plan)
   pool.keep(attempt.span)
   attempt
-}
-
-internal fn read_frames<E>(
-  edit pool: Pool,
-  span: Span,
-  edit reader: Reader,
-  read: fn(edit [u8]) -> Bool fails E,
-) fails Refusal | E {
-  proved require pool.has_spare(span, filled: 0)
-
-  claim pool.has_shape_of(old pool)
-  claim every number: Int { pool.keeps(number) == (old pool).keeps(number) }
-  claim if succeeds { pool.has_spare(span, filled: span.size()) }
-  claim if succeeds {
-    reader.bytes == old reader.bytes + joined(pool.spare_pictures(span.size()))
-  }
-
-  for index in 0..span.size() {
-    invariant pool.has_shape_of(old pool) and pool.has_spare(span, filled: index)
-    invariant every number: Int { pool.keeps(number) == (old pool).keeps(number) }
-    invariant reader.bytes == old reader.bytes + joined(pool.spare_pictures(index))
-
-    spec before = reader.bytes
-    spec earlier = pool.spare_pictures(index)
-    pool.fill_spare(span, index, (edit pixels) => {
-      if not reader.fill(edit pixels, read) { fail Refusal.damaged }
-    })
-
-    spec picture = pool.spare_pictures(index + 1)[index]
-    prove reader.bytes == before + picture
-    prove pool.spare_pictures(index + 1) == earlier + [picture]
-    prove joined(earlier + [picture]) == joined(earlier) + picture
-  }
 }
 
 fn is_held(attempt: Attempt, latest: Attempt?, playing: Replay?, favorites: [Attempt]) -> Bool {
@@ -797,15 +629,6 @@ fn newest_movement(pool: Pool, still_since: Int, gauge: Gauge) -> Int {
   if still_since == pool.recorded - 2 { return sudden }
   pose = pool.pixels(still_since) else panic("the ring has the whole pause")
   max(sudden, gauge.strayed_pixels(pose, newest))
-}
-
-proof fn one_more_picture(pool: Pool, start: Int, number: Int) {
-  require pool.lowest <= start <= number < pool.recorded and (start >= 0 or number < 0)
-
-  claim joined(pool.pictures(start, number + 1))
-    == joined(pool.pictures(start, number)) + pool.picture(number)
-
-  prove pool.pictures(start, number + 1) == pool.pictures(start, number) + [pool.picture(number)]
 }
 
 // Live recording's room, written apart from the code that works it out. The closing pause is as
@@ -856,18 +679,6 @@ internal spec fn Mirror.filmed(self) -> [List<u8>] { @pool.filmed }
 
 // What a frame showed when it was filmed or imported.
 internal spec fn Mirror.picture(self, number: Int) -> [u8] { @pool.picture(number) }
-
-// What's stored for a kept attempt, under this name.
-internal spec fn Mirror.sign(self, attempt: Attempt, name: Str) -> Sign {
-  Sign {
-    width: @plan.gauge.width,
-    height: @plan.gauge.height,
-    frames_per_second: @plan.frames_per_second,
-    lead_in: attempt.lead_in,
-    name: name.bytes,
-    pictures: @pool.pictures(attempt.span.start, attempt.span.end),
-  }
-}
 
 // How many frames the kept attempts have, counting each attempt once.
 spec fn frames_held(latest: Attempt?, replayed: Attempt?, favorites: [Attempt]) -> Int {
