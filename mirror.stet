@@ -5,7 +5,12 @@ pub module
 
 must only panic explicitly
 
-part mirror/exporting, mirror/importing
+part mirror/hold
+part mirror/replaying
+part mirror/favorites
+part mirror/naming
+part mirror/exporting
+part mirror/importing
 
 import ./attempt as handles
 import ./detector { Detector, Span, ends_with_hold, is_still }
@@ -344,45 +349,6 @@ pub fn Mirror.has_moved_too_long(self) -> Bool {
   @detector.ongoing is some(moving) and moving.size() > @plan.longest_attempt
 }
 
-// Changes the hold from the next frame on, even for a pause that has begun. A longer one takes its
-// room from the favorites', and is refused as `favorites_in_the_way` if they've used that.
-pub fn Mirror.set_hold(edit self, hold: Duration) fails BadSettings {
-  spec frames = setup.whole_frames(hold, old @plan.frames_per_second)
-  spec live_frames = 3 * (old @plan.lead_in + old @plan.longest_attempt) + frames + 1
-  spec pool_needed = live_frames + total_frames(old @favorites)
-
-  claim if hold <= 0s {
-    fails :out_of_range(name) and name == "hold"
-  } else if live_frames > old @plan.pool_frames {
-    fails :pool_too_small(needed) and needed == live_frames
-  } else if pool_needed > old @plan.pool_frames {
-    fails :favorites_in_the_way(short) and short == pool_needed - old @plan.pool_frames
-  } else {
-    succeeds and @plan.hold == frames
-  }
-
-  claim @plan == setup.Plan { ..old @plan, hold: @plan.hold }
-  claim if fails or frames == old @plan.hold { identical(self, old self) }
-
-  // It isn't time or movement, and ends nothing.
-  claim @latest == old @latest and @movement == old @movement
-  claim @detector.ongoing == old @detector.ongoing and @detector.moved == old @detector.moved
-  claim @detector.under_way == old @detector.under_way
-  claim identical(@pool, old @pool) and identical(@playing, old @playing)
-
-  // It brings no older picture into view, and only gives up those that have left the pool.
-  claim old @detector.horizon <= @detector.horizon <= max(old @detector.horizon, @pool.oldest)
-
-  plan = @plan.with_hold(hold)
-  room = plan.room_to_save(@detector.pause(), @saved_frames)
-  if room < 0 { fail :favorites_in_the_way(-room) }
-  if plan.hold == @plan.hold { return }
-  @plan = plan
-
-  // A longer hold could otherwise look back to frames that an import has taken from the pool.
-  @detector.raise_horizon(@pool.oldest)
-}
-
 // The newest frame, for a live picture.
 pub fn Mirror.live(self) -> Frame? {
   claim (result is none) == @pool.filmed.is_empty()
@@ -417,168 +383,6 @@ pub fn Mirror.is_kept(self, attempt: Attempt) -> Bool {
   claim result == (@latest == attempt or @replaying() == attempt or @favorites.has(attempt))
 
   is_held(attempt, @latest, @playing, @favorites)
-}
-
-// Starts to replay an attempt from its beginning, in place of any other replay. Its frames are kept
-// until the replay is stopped or replaced, even once it's over, so it can still be watched again.
-// A favorite can play beside it, with their first movements lined up.
-pub fn Mirror.replay(edit self, attempt: Attempt, speed: Speed = 100, beside: Attempt? = none)
-    fails Refusal {
-  claim never allocates
-  claim fails
-    == (not (old self).is_kept(attempt)
-      or (beside is some(favorite) and not (old @favorites).has(favorite)))
-  claim if fails { identical(self, old self) }
-  claim if succeeds {
-    @playing is some(replay)
-      and replay.attempt == attempt
-      and replay.beside == beside
-      and replay.speed == speed
-      and replay.progress() == 0
-  }
-
-  if not @is_kept(attempt) { fail :not_kept }
-  if beside is some(favorite) and not @favorites.has(favorite) { fail :not_a_favorite }
-  @set_replay(Replay.new(attempt, beside, speed))
-}
-
-pub fn Mirror.replaying(self) -> Attempt? { @playing?.attempt }
-
-// Returns what the replay shows next, or none if it's over or there isn't one. Call it once for
-// each frame that the camera takes. To pause, don't call it.
-pub fn Mirror.next_view(edit self) -> View? {
-  claim never allocates
-  claim (result is not none)
-    == (old @playing is some(replay) and replay.step < replay_length(replay.attempt, replay.beside))
-  claim if result is some(view) {
-    @pixels(view.attempt) is not none
-      and if view.favorite is some(frame) { @pixels(frame) is not none }
-  }
-
-  edit replay = try @playing
-  replay.next()
-}
-
-// Changes the speed of the replay, if there is one, from where it has got to.
-pub fn Mirror.set_speed(edit self, speed: Speed) {
-  claim if old @playing is some(before) {
-    @playing is some(replay) and replay.speed == speed and replay.progress() == before.progress()
-  }
-
-  if edit @playing is some(replay) { replay.speed = speed }
-}
-
-pub fn Mirror.stop_replay(edit self) {
-  claim @playing is none
-
-  @set_replay(none)
-}
-
-// Keeps an attempt until it's forgotten. Saving it a second time does nothing.
-pub fn Mirror.save(edit self, attempt: Attempt) fails Refusal {
-  spec is_new = not (old @favorites).has(attempt)
-  spec frames_left = old @plan.pool_frames - total_frames(old @favorites) - attempt.size()
-  spec frames_needed = (old self).frames_needed()
-
-  claim fails == (not (old self).is_kept(attempt) or (is_new and frames_left < frames_needed))
-  claim if fails :no_room(short) { short == frames_needed - frames_left }
-  claim if succeeds and is_new {
-    @favorites == old @favorites + [attempt]
-  } else {
-    identical(self, old self)
-  }
-
-  if not @is_kept(attempt) { fail :not_kept }
-  if @favorites.has(attempt) { return }
-  @check_room(attempt.size())
-  @favorites.push(attempt)
-  @saved_frames += attempt.size()
-}
-
-// How many more frames can be saved.
-pub fn Mirror.room_to_save(self) -> Int {
-  claim result >= 0 and result == @plan.pool_frames - total_frames(@favorites) - @frames_needed()
-
-  @plan.room_to_save(@detector.pause(), @saved_frames)
-}
-
-// Gives a favorite's room back, and frees its name. If it's the latest attempt, or is being
-// replayed, it's still kept as that.
-pub fn Mirror.forget(edit self, favorite: Attempt) fails Refusal {
-  claim never allocates
-  claim fails == (not (old @favorites).has(favorite) or old @playing?.beside == favorite)
-  claim if fails { identical(self, old self) }
-  claim if succeeds {
-    every other: Attempt {
-      @favorites.has(other) == ((old @favorites).has(other) and other != favorite)
-        and @name_of(other) == if other == favorite { none } else { (old self).name_of(other) }
-    }
-  }
-
-  at = @favorites.find(favorite) else fail :not_a_favorite
-  if @playing is some(replay) and replay.beside == favorite { fail :beside_replay }
-  _ = @favorites.remove(at)
-  @saved_frames -= favorite.size()
-  @names.remove(favorite)
-  if not is_held(favorite, @latest, @playing, @favorites) { @pool.release(favorite.span) }
-}
-
-// Names a favorite, or renames it.
-pub fn Mirror.set_name(edit self, favorite: Attempt, name: Str) fails Refusal {
-  claim if not (old @favorites).has(favorite) {
-    fails :not_a_favorite
-  } else if not 1 <= name.size <= 100 {
-    fails :bad_name
-  } else if (old self).favorite_named(name) is some(other) and other != favorite {
-    fails :name_taken
-  } else {
-    succeeds and @name_of(favorite) == name
-  }
-
-  claim if fails { identical(self, old self) }
-  claim every other: Attempt {
-    other == favorite or @name_of(other) == (old self).name_of(other)
-  }
-
-  if not @favorites.has(favorite) { fail :not_a_favorite }
-  if @name_of(favorite) == name { return }
-  @names.put(favorite, @free_name(name))
-}
-
-// Returns none unless it's a favorite that has a name.
-pub fn Mirror.name_of(self, favorite: Attempt) -> Str? { @names.get(favorite) }
-
-pub fn Mirror.favorite_named(self, name: Str) -> Attempt? {
-  claim every attempt: Attempt {
-    (result == attempt) == (@favorites.has(attempt) and @name_of(attempt) == name)
-  }
-
-  @names.find(name)
-}
-
-// Refuses a new favorite that would take live recording's room.
-fn Mirror.check_room(self, frames: Int) fails Refusal {
-  room = @room_to_save()
-  if frames > room { fail :no_room(frames - room) }
-}
-
-// Refuses a name that's bad, or that a favorite already has.
-fn Mirror.free_name(self, name: Str) -> Name fails Refusal {
-  valid = Name.of(name) else fail :bad_name
-  if @names.find(name) is not none { fail :name_taken }
-  valid
-}
-
-fn Mirror.set_replay(edit self, replay: Replay?) {
-  proved require if replay is some(next) {
-    @is_kept(next.attempt) and if next.beside is some(favorite) { @favorites.has(favorite) }
-  }
-
-  previous = @replaying()
-  @playing = replay
-  if previous is some(attempt) and not is_held(attempt, @latest, @playing, @favorites) {
-    @pool.release(attempt.span)
-  }
 }
 
 fn keep_attempt(edit pool: Pool, moving: Span, earliest: Int, plan: setup.Plan) -> Attempt {
@@ -629,17 +433,6 @@ fn newest_movement(pool: Pool, still_since: Int, gauge: Gauge) -> Int {
   if still_since == pool.recorded - 2 { return sudden }
   pose = pool.pixels(still_since) else panic("the ring has the whole pause")
   max(sudden, gauge.strayed_pixels(pose, newest))
-}
-
-// Live recording's room, written apart from the code that works it out. The closing pause is as
-// long as the hold, or as the pause so far and one more frame.
-spec fn Mirror.frames_needed(self) -> Int {
-  3 * (@plan.lead_in + @plan.longest_attempt) + max(@plan.hold, @pause() + 1) + 1
-}
-
-// How many frames the movement that's under way has paused for.
-spec fn Mirror.pause(self) -> Int {
-  if @detector.ongoing is some(moving) { @pool.recorded - moving.end } else { 0 }
 }
 
 // How many pixels differ between two frames. The first frame has nothing to differ from.
@@ -693,8 +486,4 @@ spec fn unsaved_size(attempt: Attempt?, favorites: [Attempt]) -> Int {
   } else {
     0
   }
-}
-
-internal spec fn total_frames(attempts: [Attempt]) -> Int {
-  attempts.sum(attempt => attempt.span.end - attempt.span.start)
 }
