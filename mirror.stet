@@ -7,6 +7,7 @@ must only panic explicitly
 
 part mirror/recording
 part mirror/measuring
+part mirror/endings
 part mirror/attempts
 part mirror/hold
 part mirror/replaying

@@ -32,6 +32,27 @@ fn newest_movement(pool: Pool, still_since: Int, gauge: Gauge) -> Int {
   max(sudden, gauge.strayed_pixels(pose, newest))
 }
 
+// What `record` claims of the measure. A frame moves if enough of its pixels differ from the frame
+// before, or from an earlier one by more than a sway explains.
+spec fn Mirror.follows_measuring_rules(self, before: Mirror) -> Bool {
+  newest = before.pool.recorded
+  sudden = @changes_between(newest - 1, newest)
+  gradual = @strays_between(before.compared_frame(), newest)
+  @movement == max(sudden, gradual)
+    and @detector.moved == before.detector.moved + [@movement >= @plan.min_movement]
+    and @detector.horizon == max(before.detector.horizon, @pool.recorded - @plan.hold)
+}
+
+// That earlier one, for the next frame. It's the last that moved, or between movements the one from
+// a hold ago, if that's in view.
+spec fn Mirror.compared_frame(self) -> Int {
+  if @detector.ongoing is some(moving) {
+    moving.end - 1
+  } else {
+    max(@pool.recorded - @plan.hold, @detector.horizon)
+  }
+}
+
 // How many pixels differ between two frames. The first frame has nothing to differ from.
 spec fn Mirror.changes_between(self, earlier: Int, later: Int) -> Int {
   if not 0 <= earlier < later < @pool.filmed.size { return 0 }
