@@ -1,5 +1,19 @@
 // A practice mirror for sign language. It finds each attempt from the movement in a camera's
 // frames, and replays it while the camera keeps recording.
+//
+// This file has the mirror's state, and the claims that every call has to keep. Each job is in
+// mirror/, with its own claims and the definitions that they use:
+//
+//   recording   takes each frame from the camera
+//   measuring   how much a frame moved
+//   endings     when a movement begins and ends
+//   attempts    whether it's a twitch, a whole attempt or too long, and which frames are kept
+//   hold        changes the hold
+//   replaying   starts, controls and stops a replay
+//   favorites   saves and forgets them, and says how much room they have
+//   naming      names them
+//   exporting   writes a sign's stored form
+//   importing   reads one back
 
 pub module
 
@@ -89,10 +103,30 @@ pub unique type Mirror {
   saved_frames: Size = 0,
   names: Names = Names.new(),
 }
+  // The pool is as planned, and the detector has seen each frame.
   claim @pool.capacity() == @plan.pool_frames and @pool.frame_size == @plan.frame_size
   claim @detector.seen == @pool.recorded
 
-  // Every frame of a kept attempt is out of the camera's reach, and belongs to no other attempt.
+  // Only `set_hold` changes a setting.
+  claim every pub method except [set_hold] { @plan == old @plan }
+
+  // Frames. No call changes what one showed when it was recorded.
+  claim every pub method {
+    @pool.recorded >= old @pool.recorded and @pool.filmed[..old @pool.recorded] == old @pool.filmed
+  }
+
+  // Nor what an imported one showed, so its number is never given to another.
+  claim every pub method {
+    @pool.lowest <= old @pool.lowest
+      and every number in old @pool.lowest..0 { @picture(number) == (old self).picture(number) }
+  }
+
+  // No frame is copied, since these calls never so much as see a pixel.
+  claim every pub method except [record, import_sign] {
+    Slot.lend never called and Slot.fill never called
+  }
+
+  // Kept attempts. Every frame of one is out of the camera's reach, and belongs to no other.
   claim every attempt: Attempt {
     if is_held(attempt, @latest, @playing, @favorites) {
       @pool.keeps_all(attempt.span)
@@ -111,20 +145,10 @@ pub unique type Mirror {
     }
   }
 
-  claim every j in 0..@favorites.size {
-    every i in 0..j { @favorites[i] != @favorites[j] }
-  }
-  claim if @playing?.beside is some(favorite) { @favorites.has(favorite) }
-
-  // Only a favorite has a name.
-  claim every attempt: Attempt { @favorites.has(attempt) or @names.get(attempt) is none }
-
-  // No frame is kept for nothing, and the favorites stay within their room.
+  // No frame is kept for nothing.
   claim @pool.kept <= frames_held(@latest, @playing?.attempt, @favorites)
-  claim @saved_frames == total_frames(@favorites)
-  claim @saved_frames + @frames_needed() <= @plan.pool_frames
 
-  // The ring has all that the next attempt could need.
+  // Recording. The ring has all that the next attempt could need.
   claim end_of(@latest) <= @pool.oldest
   claim @pool.oldest
     <= max(end_of(@latest), (@detector.ongoing?.end else @pool.recorded) - @plan.clip_size())
@@ -142,24 +166,6 @@ pub unique type Mirror {
   // Small changes don't add up unseen during a pause.
   claim if @detector.ongoing is some(moving) { @stays_put(moving.end - 1) }
 
-  // Only `forget` loses a favorite, and only `set_hold` changes a setting.
-  claim every pub method except [forget] {
-    every favorite in old @favorites { @favorites.has(favorite) }
-  }
-
-  claim every pub method except [set_hold] { @plan == old @plan }
-
-  // Only `save` and `import_sign` add one.
-  claim every pub method except [save, import_sign, forget] { @favorites == old @favorites }
-
-  // A name stays until its favorite is renamed or forgotten.
-  claim every pub method except [set_name, import_sign, forget] { identical(@names, old @names) }
-
-  // A replay keeps its frames, even once it's over, until it's stopped or replaced.
-  claim every pub method except [replay, stop_replay] {
-    @playing?.attempt == old @playing?.attempt and @playing?.beside == old @playing?.beside
-  }
-
   // Nothing but a new frame can end a movement, or change which attempt is the latest.
   claim every pub method except [record, set_hold] {
     @latest == old @latest and @movement == old @movement and identical(@detector, old @detector)
@@ -170,21 +176,31 @@ pub unique type Mirror {
     @has_moved_too_long() == (old self).has_moved_too_long()
   }
 
-  // No call changes what a frame showed when it was recorded.
-  claim every pub method {
-    @pool.recorded >= old @pool.recorded and @pool.filmed[..old @pool.recorded] == old @pool.filmed
+  // Replays. One keeps its frames, even once it's over, until it's stopped or replaced.
+  claim every pub method except [replay, stop_replay] {
+    @playing?.attempt == old @playing?.attempt and @playing?.beside == old @playing?.beside
   }
 
-  // Nor what an imported one showed, so its number is never given to another.
-  claim every pub method {
-    @pool.lowest <= old @pool.lowest
-      and every number in old @pool.lowest..0 { @picture(number) == (old self).picture(number) }
+  claim if @playing?.beside is some(favorite) { @favorites.has(favorite) }
+
+  // Favorites. None is listed twice, and they leave live recording its room.
+  claim every j in 0..@favorites.size {
+    every i in 0..j { @favorites[i] != @favorites[j] }
   }
 
-  // No frame is copied, since these calls never so much as see a pixel.
-  claim every pub method except [record, import_sign] {
-    Slot.lend never called and Slot.fill never called
+  claim @saved_frames == total_frames(@favorites)
+  claim @saved_frames + @frames_needed() <= @plan.pool_frames
+
+  // Only `forget` loses one, and only `save` and `import_sign` add one.
+  claim every pub method except [forget] {
+    every favorite in old @favorites { @favorites.has(favorite) }
   }
+
+  claim every pub method except [save, import_sign, forget] { @favorites == old @favorites }
+
+  // Names. Only a favorite has one, which stays until that's renamed or forgotten.
+  claim every attempt: Attempt { @favorites.has(attempt) or @names.get(attempt) is none }
+  claim every pub method except [set_name, import_sign, forget] { identical(@names, old @names) }
 
 // Takes all of the pool's memory, so that recording needs no more.
 pub fn Mirror.new(settings: Settings) -> Mirror fails BadSettings {
@@ -224,6 +240,8 @@ pub fn Mirror.is_kept(self, attempt: Attempt) -> Bool {
 fn is_held(attempt: Attempt, latest: Attempt?, playing: Replay?, favorites: [Attempt]) -> Bool {
   latest == attempt or playing?.attempt == attempt or favorites.has(attempt)
 }
+
+// The claims are written in terms of these definitions, which are never compiled.
 
 internal spec fn Mirror.frame_size(self) -> Int { @pool.frame_size }
 

@@ -54,6 +54,7 @@ internal spec fn Mirror.sign(self, attempt: Attempt, name: Str) -> Sign {
   }
 }
 
+// A step for `export_sign`'s loop.
 proof fn one_more_picture(pool: Pool, start: Int, number: Int) {
   require pool.lowest <= start <= number < pool.recorded and (start >= 0 or number < 0)
 
